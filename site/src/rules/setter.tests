@@ -1,0 +1,43 @@
+fn unseen_visits(clue: Clue) -> Int {
+  clue.given.count(visitor => visitor is none) - clue.seen.size
+}
+
+test "a case has the size that its level promises" {
+  level = each(Level.all)
+  puzzle = set_case(CaseId { level, number: each(1, 2, 3, 4, 5, 999_999) })
+  expect puzzle.headcount() == level.headcount
+  expect puzzle.clues.size == 5 * level.stretches_a_day
+  expect puzzle.clues.all(clue => 1 <= clue.given.size <= level.crowd)
+  expect 1 <= puzzle.clues.sum(unseen_visits) <= level.unseen
+}
+
+test "within a day, each stretch starts from the last reading" {
+  level = each(Level.all)
+  clues = set_case(CaseId { level, number: each(1..=5) }).clues
+  for stretch in 0..clues.size {
+    if stretch % level.stretches_a_day > 0 {
+      expect clues[stretch].before == clues[stretch - 1].after
+    }
+  }
+}
+
+test "the witnesses' lists don't give the order away" {
+  clues = set_case(CaseId { level: each(Level.all), number: each(1..=5) }).clues
+  expect clues.all(clue => clue.seen == clue.seen.sorted())
+}
+
+test "a number always gives the same case, and the next gives another" {
+  id = CaseId { level: each(Level.all), number: 7 }
+  expect set_case(id).clues == set_case(id).clues
+  expect set_case(id).clues != set_case(CaseId { ..id, number: 8 }).clues
+}
+
+test "fair weeks are common enough that the search soon ends" {
+  level = each(Level.all)
+  var rng = random.new(1), fair = 0
+  for _ in 0..200 {
+    if propose(level, edit rng) is not none { fair += 1 }
+  }
+
+  expect fair >= 5
+}
