@@ -1,6 +1,7 @@
 // A small case that was worked out by hand, for other tests to share.
 import ./clues { Answer, Clue }
-import ./dial { Range }
+import ./dial { Degrees, End, Limit, Person, Range }
+import ./notebook { Mark, Relation }
 import ./puzzle { Puzzle }
 
 pub const sample_clues: List<Clue> = [
@@ -20,4 +21,8 @@ pub const sample_answer = Answer {
 
 pub fn sample_puzzle() -> Puzzle {
   Puzzle.checked(sample_clues, sample_answer) else panic("the sample isn't fair")
+}
+
+pub fn mark(person: Person, end: End, relation: Relation, degrees: Degrees) -> Mark {
+  Mark { limit: Limit { person, end }, relation, degrees }
 }

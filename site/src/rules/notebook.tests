@@ -1,0 +1,53 @@
+import ./sample { sample_answer, sample_puzzle }
+
+test "an exact guess can be taken back without losing the bounds under it" {
+  var notes = Notebook.blank(sample_puzzle())
+  notes.toggle(sample.mark(0, :low, :at_most, 20))
+  notes.toggle(sample.mark(0, :low, :exactly, 18))
+  expect notes.known(3)[0].span(:low) == Span.only(18)
+  notes.toggle(sample.mark(0, :low, :exactly, 18))
+  expect notes.known(3)[0].span(:low) == Span { least: 16, most: 20 }
+}
+
+test "a lowest that's put above the highest replaces it" {
+  var notes = Notebook.blank(sample_puzzle())
+  notes.write(sample.mark(0, :high, :exactly, 20))
+  notes.write(sample.mark(0, :low, :exactly, 21))
+  expect notes.marks == [sample.mark(0, :low, :exactly, 21)]
+}
+
+test "no run of marks leaves a person without a possible range" (marks: List<Mark>) {
+  var notes = Notebook { marks: [], visits: [] }
+  for mark in marks {
+    notes.toggle(Mark { ..mark, limit: Limit { ..mark.limit, person: mark.limit.person % 2 } })
+    expect notes.known(2).all(bounds => bounds.is_possible())
+  }
+}
+
+test "placing someone twice in a stretch swaps them" {
+  var notes = Notebook.blank(sample_puzzle())
+  notes.place(0, 0, 0)
+  notes.place(0, 1, 0)
+  expect notes.visits[0] == [none, 0]
+  notes.place(0, 0, 1)
+  notes.place(0, 0, 0)
+  expect notes.visits[0] == [0, 1]
+}
+
+test "a case is solved only when every limit and every visit is right" {
+  puzzle = sample_puzzle()
+  var notes = Notebook.blank(puzzle)
+  for person, range in sample_answer.ranges {
+    notes.write(sample.mark(person, :low, :exactly, range.low))
+    notes.write(sample.mark(person, :high, :exactly, range.high))
+  }
+
+  expect not notes.solves(puzzle)
+  for stretch, lineup in sample_answer.lineups {
+    for turn, person in lineup { notes.place(stretch, turn, person) }
+  }
+
+  expect notes.solves(puzzle)
+  notes.write(sample.mark(2, :high, :exactly, 23))
+  expect not notes.solves(puzzle)
+}
