@@ -1,0 +1,19 @@
+// How the page puts a case into words.
+import ./rules/level { Level }
+
+pub const day_names: List<Text> = ["Monday", "Tuesday", "Wednesday", "Thursday", "Friday"]
+
+pub fn time_of_day(level: Level, stretch: Size) -> Text {
+  place = stretch % level.stretches_a_day
+  if place == 0 {
+    "morning"
+  } else if place == level.stretches_a_day - 1 {
+    "afternoon"
+  } else {
+    "midday"
+  }
+}
+
+pub fn stretch_name(level: Level, stretch: Size) -> Text {
+  "{day_names[stretch / level.stretches_a_day]} {time_of_day(level, stretch)}"
+}
