@@ -13,3 +13,5 @@ main {
   grid-template-columns: repeat(auto-fill, minmax(22rem, 1fr));
   gap: 1rem;
 }
+
+aside { position: sticky; top: 1rem; max-height: calc(100dvh - 2rem); overflow-y: auto; border-radius: 0.75rem; }

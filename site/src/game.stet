@@ -1,8 +1,8 @@
 // The case that's open, and the player's work on it.
 import ./cast { cast_of }
-import ./rules/dial { Person }
+import ./rules/dial { Limit, Person }
 import ./rules/level { CaseId }
-import ./rules/notebook { Notebook }
+import ./rules/notebook { Mark, Notebook }
 import ./rules/setter { set_case }
 import ./rules/trace { Trace }
 
@@ -19,3 +19,6 @@ pub live traces = List.filled_by(@puzzle.clues.size, stretch => {
 })
 
 pub fn name(person: Person) -> Text { @coworkers[person].first_name }
+pub fn limit_name(limit: Limit) -> Text { "{name(limit.person)}’s {limit.end.word}" }
+
+pub fn toggle_mark(mark: Mark) { @notes.toggle(mark) }

@@ -1,4 +1,5 @@
 // How the page puts a case into words.
+import ./rules/bounds { Span, whole_dial }
 import ./rules/level { Level }
 
 pub const day_names: List<Text> = ["Monday", "Tuesday", "Wednesday", "Thursday", "Friday"]
@@ -16,4 +17,12 @@ pub fn time_of_day(level: Level, stretch: Size) -> Text {
 
 pub fn stretch_name(level: Level, stretch: Size) -> Text {
   "{day_names[stretch / level.stretches_a_day]} {time_of_day(level, stretch)}"
+}
+
+pub fn span_text(span: Span) -> Text {
+  if span == whole_dial { return "?" }
+  if span.least == span.most { return "{span.least}°" }
+  if span.least == whole_dial.least { return "≤{span.most}°" }
+  if span.most == whole_dial.most { return "≥{span.least}°" }
+  "{span.least}–{span.most}°"
 }

@@ -1,0 +1,86 @@
+// The panel where the player marks each person's limits.
+import widgets/list_keys
+import ../game
+import ../rules/dial { Degrees, End, Limit, Person, dial_max, dial_min }
+import ../rules/notebook { Mark, Relation }
+import ../wording { span_text }
+import ./face { Face }
+
+pub view Suspects() {
+  var pen = Relation.exactly
+
+  <section class="suspects sheet" aria-label="The suspects">
+    <header>
+      <h2>"Suspects"</h2>
+      <div class="segmented" role="group" aria-label="Mark a limit as">
+        for relation in Relation.all {
+          <button class="small" aria-pressed={@pen == relation} on.click={@pen = relation}>
+            {relation.title}
+          </button>
+        }
+      </div>
+    </header>
+    for person in 0..game.coworkers.size { <Suspect person={person} pen={@pen}/> }
+    <p class="muted">
+      "Press a degree to mark a limit as {@pen.words} that. Press it again to erase."
+    </p>
+  </section>
+}
+
+view Suspect(person: Person, pen: Relation) {
+  live coworker = game.coworkers[person]
+  live known = game.known[person]
+
+  <div class="suspect person-{person}">
+    <div class="who">
+      <Face coworker={@coworker}/>
+      <h3>{@coworker.first_name}</h3>
+      <span class="muted">{@coworker.job}</span>
+      <span class="range">"{span_text(@known.span(:low))} to {span_text(@known.span(:high))}"</span>
+    </div>
+    for end in End.all { <Scale limit={Limit { person, end }} pen={pen}/> }
+  </div>
+}
+
+// A row of degrees is one stop for the Tab key, and the arrow keys move along it.
+view Scale(limit: Limit, pen: Relation) {
+  var current: Degrees = dial_min
+  live known = game.known[limit.person]
+  live span = @known.span(limit.end)
+
+  fn move_focus(move: list_keys.Move) {
+    count = dial_max - dial_min + 1
+    next = list_keys.item_after(move, @current - dial_min, count, :stop, _ => true) else return
+    Window.focus("degree-{limit.person}-{limit.end.name}-{dial_min + next}")
+  }
+
+  <div
+    class="scale"
+    role="toolbar"
+    aria-label={game.limit_name(limit)}
+    on.keydown={
+      move = list_keys.move_for(event.key, :row) else return
+      event.prevent_default()
+      move_focus(move)
+    }
+  >
+    <span class="muted">{limit.end.word}</span>
+    for degrees in dial_min..=dial_max {
+      mark = Mark { limit, relation: pen, degrees }
+      <button
+        id="degree-{limit.person}-{limit.end.name}-{degrees}"
+        class="plain"
+        class.chosen={@span.exact() == degrees}
+        class.ruled-out={not @span.has(degrees)}
+        class.bearable={@known.warmest.low <= degrees <= @known.coldest.high}
+        aria-label="{game.limit_name(limit)} is {pen.words} {degrees}°"
+        aria-pressed={game.notes.marks.has(mark)}
+        tabindex={if degrees == @current { 0 } else { -1 }}
+        on.focus={@current = degrees}
+        on.click={game.toggle_mark(mark)}
+      >
+        "{degrees}"
+      </button>
+    }
+  </div>
+}
