@@ -22,3 +22,9 @@ pub fn name(person: Person) -> Text { @coworkers[person].first_name }
 pub fn limit_name(limit: Limit) -> Text { "{name(limit.person)}’s {limit.end.word}" }
 
 pub fn toggle_mark(mark: Mark) { @notes.toggle(mark) }
+
+pub fn place(stretch: Size, turn: Size, visitor: Person?) { @notes.place(stretch, turn, visitor) }
+
+pub fn toggle_visitor(stretch: Size, person: Person) {
+  @notes.toggle_visitor(stretch, @puzzle.clues[stretch], person)
+}

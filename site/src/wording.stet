@@ -3,6 +3,7 @@ import ./rules/bounds { Span, whole_dial }
 import ./rules/level { Level }
 
 pub const day_names: List<Text> = ["Monday", "Tuesday", "Wednesday", "Thursday", "Friday"]
+pub const ordinals: List<Text> = ["1st", "2nd", "3rd"]
 
 pub fn time_of_day(level: Level, stretch: Size) -> Text {
   place = stretch % level.stretches_a_day
@@ -11,7 +12,7 @@ pub fn time_of_day(level: Level, stretch: Size) -> Text {
   } else if place == level.stretches_a_day - 1 {
     "afternoon"
   } else {
-    "midday"
+    "lunch hour"
   }
 }
 

@@ -11,6 +11,16 @@ pub data Clue {
   seen: List<Person> = [],
 }
 
+// How many of the visitors nobody saw.
+pub fn Clue.unseen(self) -> Int { @given.count(visitor => visitor is none) - @seen.size }
+
+// The people who could have made the visits that aren't given.
+pub fn Clue.choices(self, headcount: Size) -> List<Person> {
+  if @unseen() == 0 { return @seen }
+  everyone: List<Person> = List.filled_by(headcount, person => person)
+  everyone.filter(person => not @given.has(person))
+}
+
 // A range for each person, and a lineup for each stretch.
 pub data Answer { ranges: List<Range>, lineups: List<Lineup> }
 

@@ -1,6 +1,6 @@
 // What the player has written down about a case.
 import ./bounds { Bounds, Span, supposing }
-import ./clues { Answer }
+import ./clues { Answer, Clue }
 import ./dial { Degrees, Limit, Person, dial_max, dial_min }
 import ./puzzle { Puzzle }
 
@@ -59,6 +59,18 @@ pub fn Notebook.place(edit self, stretch: Size, turn: Size, visitor: Person?) {
   edit visits = @visits[stretch]
   if visitor is not none and visits.find(visitor) is some(was) { visits[was] = visits[turn] }
   visits[turn] = visitor
+}
+
+// Takes someone who was seen out of the stretch, or else puts them in its first empty visit. If
+// there's none, they replace the last person who's only a guess.
+pub fn Notebook.toggle_visitor(edit self, stretch: Size, clue: Clue, person: Person) {
+  visits = @visits[stretch]
+  if visits.find(person) is some(turn) { return @place(stretch, turn, none) }
+  guess = visits.find_last_where(visitor => {
+    visitor is some(other) and not clue.seen.has(other) and not clue.given.has(other)
+  })
+
+  if (visits.find(none) else guess) is some(turn) { @place(stretch, turn, person) }
 }
 
 // What the marks say of each person's range.

@@ -1,14 +1,10 @@
-fn unseen_visits(clue: Clue) -> Int {
-  clue.given.count(visitor => visitor is none) - clue.seen.size
-}
-
 test "a case has the size that its level promises" {
   level = each(Level.all)
   puzzle = set_case(CaseId { level, number: each(1, 2, 3, 4, 5, 999_999) })
   expect puzzle.headcount() == level.headcount
   expect puzzle.clues.size == 5 * level.stretches_a_day
   expect puzzle.clues.all(clue => 1 <= clue.given.size <= level.crowd)
-  expect 1 <= puzzle.clues.sum(unseen_visits) <= level.unseen
+  expect 1 <= puzzle.clues.sum(clue => clue.unseen()) <= level.unseen
 }
 
 test "within a day, each stretch starts from the last reading" {

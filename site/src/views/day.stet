@@ -1,8 +1,8 @@
 // One day's card: its chart, and under that the visits between each pair of readings.
 import ../game
-import ../wording { day_names, time_of_day }
+import ../wording { day_names, span_text, time_of_day }
 import ./chart { Chart }
-import ./face { Face }
+import ./stretch { Stretch }
 
 pub view Day(day: Size) {
   live first = day * game.id.level.stretches_a_day
@@ -16,16 +16,23 @@ pub view Day(day: Size) {
       traces={game.traces[@first..@end]}
     />
     <div class="stretches">
+      for stretch in @first..@end { <Stretch stretch={stretch}/> }
+    </div>
+    <div aria-live="polite">
       for stretch in @first..@end {
-        <div style.flex="{game.puzzle.clues[stretch].given.size + 1} 1 0">
-          for person in game.puzzle.clues[stretch].given.filter_map(visitor => visitor) {
-            <span class="person-{person}" style.--face-size="2rem">
-              <Face coworker={game.coworkers[person]}/>
-            </span>
-          }
-          {time_of_day(game.id.level, stretch)}
-        </div>
+        if objection(stretch) is some(words) { <p class="objection">{words}</p> }
       }
     </div>
   </article>
+}
+
+fn objection(stretch: Size) -> Text? {
+  time = time_of_day(game.id.level, stretch)
+  reading = game.puzzle.clues[stretch].after
+  match game.traces[stretch].verdict {
+    :misses(ending) =>
+      "By your notes the {time} ends at {span_text(ending)}, but the reading is {reading}°."
+    :leaves_out(person) => "{game.name(person)} was seen in the {time}, but isn’t in your order."
+    :fits | :undecided => none
+  }
 }

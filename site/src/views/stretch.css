@@ -1,0 +1,57 @@
+.stretch { min-width: 0; padding: 0.3rem 0 0.4rem; border-radius: 0.5rem; transition: background-color 200ms; }
+.fits { background: color-mix(in srgb, var(--right) 11%, transparent); }
+.clashes { background: color-mix(in srgb, var(--wrong) 12%, transparent); }
+
+h4 {
+  display: flex;
+  align-items: center;
+  justify-content: center;
+  margin: 0.2rem 0;
+  color: var(--muted-foreground);
+  font: italic 0.72rem var(--font-heading);
+}
+
+.fits h4 { color: var(--right); }
+
+/* The visits have no width of their own, so that their centers are as evenly spaced as the chart's. */
+.visits { display: flex; justify-content: space-evenly; }
+.visit { --face-size: min(2.4rem, 8.6cqw); position: relative; width: 0; }
+.visit, .slot { display: flex; flex-direction: column; align-items: center; gap: 0; }
+.slot { width: var(--face-size); min-width: 0; max-width: none; height: auto; padding: 0; border: 0; background: none; box-shadow: none; cursor: pointer; }
+.slot::after { content: none; }
+
+.name { color: var(--person); font-size: 0.72rem; font-weight: 700; line-height: 1.4; }
+.vacant .name { color: var(--muted-foreground); font-weight: 400; }
+
+.blank {
+  display: grid;
+  place-items: center;
+  width: var(--face-size);
+  height: var(--face-size);
+  border: 1.5px dashed var(--muted-foreground);
+  border-radius: 50%;
+  color: var(--muted-foreground);
+  font-weight: 700;
+}
+
+.slot:hover .blank { background: var(--brass); color: var(--wall); }
+
+.pin {
+  position: absolute;
+  top: -0.15rem;
+  left: calc(var(--face-size) / 6);
+  display: flex;
+  padding: 2px;
+  border-radius: 50%;
+  background: var(--ink);
+  color: var(--paper);
+  font-size: 0.55rem;
+}
+
+.choice { --face-size: 1.6rem; display: flex; align-items: center; gap: 0.5rem; }
+
+.sightings { display: flex; flex-wrap: wrap; justify-content: center; gap: 3px; color: var(--muted-foreground); }
+.sightings > * { padding: 0 0.35rem; border: 1px solid transparent; border-radius: 1rem; font-size: 0.72rem; line-height: 1.4rem; white-space: nowrap; }
+.sightings .unseen { border: 1px dashed; }
+.sightings button { border-color: var(--person); background: var(--person); color: var(--paper); font-weight: 700; cursor: pointer; }
+.sightings [aria-pressed="true"] { background: none; color: var(--person); }
