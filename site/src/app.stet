@@ -1,15 +1,41 @@
+import widgets/shortcuts { Command }
+import widgets/tooltips { Tooltips }
+import ./game
 import ./rules/level { days_in_week }
 import ./views/day { Day }
 import ./views/suspects { Suspects }
+import ./views/toolbar { Toolbar }
+
+type Shortcut = undo | redo
+
+const commands: List<Command<Shortcut>> = [
+  Command { id: Shortcut.undo, label: "Undo", keys: "mod+z" },
+  Command { id: Shortcut.redo, label: "Redo", keys: "mod+shift+z" },
+]
 
 view Page() {
-  <div class="page">
+  var listener = shortcuts.Listener()
+
+  <div
+    class="page"
+    on.keydown={match @listener.press(event, commands) {
+      some(:undo) => game.undo()
+      some(:redo) => game.redo()
+      none => return
+    }}
+  >
     <h1>"Who Touched the Thermostat?"</h1>
     <main>
-      <section class="week" aria-label="The week">
-        for day in 0..days_in_week { <Day day={day}/> }
-      </section>
-      <aside><Suspects/></aside>
+      <Toolbar/>
+      <Case key={game.id.code()}/>
     </main>
+    <Tooltips/>
   </div>
+}
+
+view Case() {
+  <section class="week" aria-label="The week">
+    for day in 0..days_in_week { <Day day={day}/> }
+  </section>
+  <aside><Suspects/></aside>
 }

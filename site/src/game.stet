@@ -1,30 +1,93 @@
 // The case that's open, and the player's work on it.
+import router
+import storage
+import extra/undo { History }
 import ./cast { cast_of }
+import ./rules/casebook { Casebook }
 import ./rules/dial { Limit, Person }
-import ./rules/level { CaseId }
+import ./rules/level { CaseId, Level }
 import ./rules/notebook { Mark, Notebook }
 import ./rules/setter { set_case }
 import ./rules/trace { Trace }
 
-pub live id = CaseId { level: :mild, number: 1 }
+var history = History<Notebook>.new()
+live casebook = storage.slot("casebook", Casebook {}, on.outside_change: @history.clear())
+
+// This is read once, so that playing in another tab doesn't change the case in this one.
+var resumed = @casebook.value.latest()
+
+pub live id = CaseId.parse(router.query("case") else "") else @resumed
 pub live puzzle = set_case(@id)
 pub live coworkers = cast_of(@id)
 
-pub var notes = Notebook.blank(@puzzle)
-
+pub live notes = @casebook.value.notes(@id, @puzzle)
 pub live known = @notes.known(@puzzle.headcount())
 
 pub live traces = List.filled_by(@puzzle.clues.size, stretch => {
   Trace(@puzzle.clues[stretch], @notes.visits[stretch], @known)
 })
 
+pub live is_blank = @notes == Notebook.blank(@puzzle)
+pub live can_undo = @history.can_undo()
+pub live can_redo = @history.can_redo()
+
+task forget_other_cases_steps {
+  restart on @id
+
+  @history.clear()
+}
+
+// The address always names the case, so that it can be sent to a friend.
+task name_case_in_address {
+  restart on router.url
+
+  if router.query("case") != @id.code() { router.replace("?case={@id.code()}") }
+}
+
 pub fn name(person: Person) -> Text { @coworkers[person].first_name }
 pub fn limit_name(limit: Limit) -> Text { "{name(limit.person)}’s {limit.end.word}" }
 
-pub fn toggle_mark(mark: Mark) { @notes.toggle(mark) }
+pub fn open(case: CaseId) { router.push("?case={case.code()}") }
 
-pub fn place(stretch: Size, turn: Size, visitor: Person?) { @notes.place(stretch, turn, visitor) }
+pub fn open_level(chosen: Level) {
+  if chosen != @id.level { open(@casebook.value.latest_at(chosen)) }
+}
+
+pub fn toggle_mark(mark: Mark) { change((edit draft) => draft.toggle(mark)) }
+
+pub fn place(stretch: Size, turn: Size, visitor: Person?) {
+  change((edit draft) => draft.place(stretch, turn, visitor))
+}
 
 pub fn toggle_visitor(stretch: Size, person: Person) {
-  @notes.toggle_visitor(stretch, @puzzle.clues[stretch], person)
+  clue = @puzzle.clues[stretch]
+  change((edit draft) => draft.toggle_visitor(stretch, clue, person))
+}
+
+pub fn start_over() {
+  blank = Notebook.blank(@puzzle)
+  change((edit draft) => draft = copy blank)
+}
+
+pub fn undo() {
+  var draft = copy @notes
+  if @history.undo(edit draft) { save(draft) }
+}
+
+pub fn redo() {
+  var draft = copy @notes
+  if @history.redo(edit draft) { save(draft) }
+}
+
+fn change(make_change: fn(edit Notebook)) {
+  var draft = copy @notes
+  make_change(edit draft)
+  if draft == @notes { return }
+  @history.record(@notes)
+  save(draft)
+}
+
+fn save(draft: Notebook) {
+  case = @id
+  @casebook.change(it => it.keep(case, draft))
 }

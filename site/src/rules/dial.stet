@@ -1,4 +1,5 @@
 // The thermostat, and what people do to it.
+import json { Json }
 
 pub const dial_min = 16
 pub const dial_max = 28
@@ -16,8 +17,10 @@ pub table End | word: Str {
   high        | "highest"
 }
 
+pub End is Json
+
 // One end of one person's range.
-pub data Limit { person: Person, end: End }
+pub data Limit is Json { person: Person, end: End }
 
 // The temperatures that someone can bear.
 pub data Range { low: Degrees, high: Degrees } where low <= high

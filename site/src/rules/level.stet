@@ -1,3 +1,5 @@
+import json { Json }
+
 pub const days_in_week = 5
 
 // `crowd` is the most visits between two readings, and `unseen` is the most visits in a week that
@@ -10,9 +12,23 @@ pub table Level | title: Str | headcount: Size | stretches_a_day: Size | crowd: 
   boiling | "Boiling" | 6 | 3 | 3 | 15
 }
 
-pub const last_case = 999_999
+pub Level is Json
+
+const last_case = 999_999
 
 pub type CaseNumber = Int where 1 <= it <= last_case
 
 // A case is set afresh from these two, so they're all that a link or a saved game needs.
-pub data CaseId { level: Level, number: CaseNumber }
+pub data CaseId is Json { level: Level, number: CaseNumber }
+
+// How a case is named in an address, as in "warm-12".
+pub fn CaseId.code(self) -> Text { "{@level.name}-{@number}" }
+
+pub fn CaseId.parse(code: Str) -> CaseId? {
+  (name, some(digits)) = code.cut('-') else return none
+  CaseId { level: try Level.from_name(name), number: try CaseNumber.of(try digits.to_int()) }
+}
+
+pub fn CaseId.plus(self, step: Int) -> CaseId? {
+  CaseId { level: @level, number: try CaseNumber.of(@number + step) }
+}

@@ -1,4 +1,5 @@
 // What the player has written down about a case.
+import json { Json }
 import ./bounds { Bounds, Span, supposing }
 import ./clues { Answer, Clue }
 import ./dial { Degrees, Limit, Person, dial_max, dial_min }
@@ -10,8 +11,10 @@ pub table Relation | words: Str | title: Str {
   at_most          | "at most"  | "At most"
 }
 
+pub Relation is Json
+
 // A note such as "Ana's lowest is at most 21".
-pub data Mark { limit: Limit, relation: Relation, degrees: Degrees }
+pub data Mark is Json { limit: Limit, relation: Relation, degrees: Degrees }
 
 pub fn Mark.span(self) -> Span {
   match @relation {
@@ -34,8 +37,27 @@ pub type Notebook {
   pub readonly visits: List<List<Person?>>,
 }
 
+pub Notebook is Json
+
 pub fn Notebook.blank(puzzle: Puzzle) -> Notebook {
   Notebook { marks: [], visits: puzzle.clues.map(clue => clue.given) }
+}
+
+// Whether a player could have written these notes about this case.
+pub fn Notebook.suits(self, puzzle: Puzzle) -> Bool {
+  headcount = puzzle.headcount()
+  @marks.all(mark => mark.limit.person < headcount)
+    and @known(headcount).all(bounds => bounds.is_possible())
+    and @visits.size == puzzle.clues.size
+    and every stretch, clue in puzzle.clues { visits_suit(@visits[stretch], clue, headcount) }
+}
+
+fn visits_suit(visits: [Person?], clue: Clue, headcount: Size) -> Bool {
+  choices = clue.choices(headcount)
+  visits.size == clue.given.size and every turn, given in clue.given {
+    visits[turn] == given
+      or (given is none and visits[turn] is some(person) and choices.has(person))
+  }
 }
 
 pub fn Notebook.write(edit self, mark: Mark) {

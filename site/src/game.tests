@@ -1,0 +1,71 @@
+import test_tabs { css, open_tab }
+
+with test_tabs
+
+test "an address opens its case, and a bad one falls back" {
+  tab = open_tab("/?case=boiling-12")
+  expect tab.count(css(".suspect")) == 6 and tab.texts(css("#case")) == ["Case 12"]
+  tab.visit("/?case={each("warm-0", "warm-1000000", "tepid-1", "warm", "")}")
+  expect tab.address() == "/?case=mild-1" and tab.is_disabled("Previous case")
+}
+
+test "each case keeps its own notes, and the last one played is resumed" {
+  tab = open_tab("/")
+  tab.click("Ada’s lowest is exactly 20°")
+  tab.click("Warm")
+  expect tab.count(css(".chosen")) == 0 and tab.is_disabled("Undo")
+  tab.click("Ben’s highest is exactly 25°")
+  tab.back()
+  expect tab.texts(css(".chosen")) == ["20"] and tab.is_disabled("Undo")
+  later = open_tab("/")
+  expect later.address() == "/?case=warm-1" and later.texts(css(".chosen")) == ["25"]
+}
+
+test "moves can be undone and redone, and so can starting over" {
+  tab = open_tab("/")
+  tab.click("Ada’s lowest is exactly 20°")
+  tab.click("Finn, seen on Monday afternoon")
+  tab.click("Start over")
+  expect tab.count(css(".chosen")) == 0 and tab.is_disabled("Start over")
+  tab.click("Undo")
+  expect tab.texts(css("#stretch-1 .name")) == ["Finn", "2nd"]
+  tab.press("ctrl+z")
+  expect tab.texts(css("#stretch-1 .name")) == ["1st", "2nd"]
+    and tab.texts(css(".chosen")) == ["20"]
+  tab.click("Redo")
+  tab.reload()
+  expect tab.texts(css("#stretch-1 .name")) == ["Finn", "2nd"]
+}
+
+test "two tabs share a case's notes, and one can't undo the other's work" {
+  first = open_tab("/")
+  second = open_tab("/")
+  first.click("Ada’s lowest is exactly 20°")
+  second.click("Eva’s lowest is exactly 25°")
+  expect first.texts(css(".chosen")) == ["20", "25"] and first.is_disabled("Undo")
+  second.click("Warm")
+  second.click("Ben’s highest is exactly 25°")
+  expect first.count(css(".suspect")) == 3
+}
+
+test "saved notes that don't suit the case are ignored" {
+  tab = open_tab("/")
+  tab.click("Finn’s lowest is exactly 20°")
+  saved = tab.stored(:local, "casebook") else panic("nothing was saved")
+  (right, wrong) = each(
+    (`"person":2`, `"person":3`),
+    ("[[0],", "[[1],"),
+    ("[[0],", "["),
+    ("[null,null]", "[9,null]"),
+  )
+  tab.store(:local, "casebook", saved.replace(right, wrong))
+  expect tab.count(css(".chosen")) == 0 and tab.count(css(".stretch")) == 10
+}
+
+test "the game can still be played when the browser can't save it" {
+  tab = open_tab("/")
+  tab.set_storage_full(true)
+  tab.click("Ada’s lowest is exactly 20°")
+  tab.click("Eva’s lowest is exactly 25°")
+  expect tab.texts(css(".chosen")) == ["20", "25"]
+}
