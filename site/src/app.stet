@@ -3,6 +3,7 @@ import widgets/tooltips { Tooltips }
 import ./game
 import ./rules/level { days_in_week }
 import ./views/day { Day }
+import ./views/finale { Finale }
 import ./views/suspects { Suspects }
 import ./views/toolbar { Toolbar }
 
@@ -34,6 +35,7 @@ view Page() {
 }
 
 view Case() {
+  if game.is_solved { <Finale/> }
   <section class="week" aria-label="The week">
     for day in 0..days_in_week { <Day day={day}/> }
   </section>

@@ -27,6 +27,7 @@ pub live traces = List.filled_by(@puzzle.clues.size, stretch => {
   Trace(@puzzle.clues[stretch], @notes.visits[stretch], @known)
 })
 
+pub live is_solved = @notes.solves(@puzzle)
 pub live is_blank = @notes == Notebook.blank(@puzzle)
 pub live can_undo = @history.can_undo()
 pub live can_redo = @history.can_redo()
@@ -85,6 +86,7 @@ fn change(make_change: fn(edit Notebook)) {
   if draft == @notes { return }
   @history.record(@notes)
   save(draft)
+  if @is_solved { Window.focus("finale") }
 }
 
 fn save(draft: Notebook) {

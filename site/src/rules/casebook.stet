@@ -21,8 +21,11 @@ pub fn Casebook.keep(edit self, id: CaseId, notes: Notebook) {
 // Saved text may have been written by hand or by another version, so notes that don't suit the case
 // are ignored.
 pub fn Casebook.notes(self, id: CaseId, puzzle: Puzzle) -> Notebook {
-  saved = @entries.first_where(entry => entry.id == id and entry.notes.suits(puzzle))
-  saved?.notes else Notebook.blank(puzzle)
+  for entry in @entries {
+    if entry.id == id and entry.notes.suits(puzzle) { return entry.notes }
+  }
+
+  Notebook.blank(puzzle)
 }
 
 pub fn Casebook.latest(self) -> CaseId { @entries.last()?.id else @latest_at(:mild) }

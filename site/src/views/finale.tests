@@ -1,0 +1,63 @@
+import test_tabs { BrowserTab, css, open_tab, role, wait }
+
+with test_tabs
+
+// Solves Mild case 1, all but Finn's highest.
+fn nearly_solve(tab: BrowserTab) {
+  for (limit, degrees) in [
+    ("Ada’s lowest", 22), ("Ada’s highest", 24), ("Eva’s lowest", 25), ("Eva’s highest", 26),
+    ("Finn’s lowest", 19),
+  ] {
+    tab.click("{limit} is exactly {degrees}°")
+  }
+
+  order(tab, "Monday afternoon", "Eva", "Finn")
+  order(tab, "Tuesday afternoon", "Eva", "Ada")
+  order(tab, "Wednesday morning", "Finn", "Eva")
+  order(tab, "Wednesday afternoon", "Ada", "Eva")
+  order(tab, "Thursday afternoon", "Finn", "Eva")
+  order(tab, "Friday morning", "Ada", "Eva")
+  order(tab, "Friday afternoon", "Eva", "Finn")
+}
+
+fn order(tab: BrowserTab, stretch: Str, first: Str, second: Str) {
+  tab.click("{stretch}, 1st visit")
+  tab.click(role(:option, first))
+  tab.click("{stretch}, 2nd visit")
+  tab.click(role(:option, second))
+}
+
+test "only the right answer closes the case, and the charges add up" {
+  tab = open_tab("/")
+  nearly_solve(tab)
+  tab.click("Finn’s highest is exactly 23°")
+  expect not tab.is_visible("Case closed")
+  tab.click("Finn’s highest is exactly 22°")
+  expect tab.is_visible("Case closed") and tab.is_focused(css("#finale"))
+  expect tab.is_visible("Everyone did. But mostly Eva.")
+
+  // Eva's turns are 3, 1, 6, 1, 6 and 1. Ada's are 5, 2, 1 and 3, and Finn's are 3, 2, 1 and 3.
+  expect tab.texts(css(".charges li"))
+    == ["Eva 18° in 6 turns", "Ada 11° in 4 turns", "Finn 9° in 4 turns"]
+  tab.click("Open case 2")
+  expect tab.address() == "/?case=mild-2" and not tab.is_visible("Case closed")
+}
+
+test "the replay goes through the visits, and can be stopped, restarted and left" {
+  tab = open_tab("/")
+  nearly_solve(tab)
+  tab.click("Finn’s highest is exactly 22°")
+  tab.click("Replay the week")
+  wait(3100ms)
+  expect tab.texts(css(".passer p > *"))
+    == ["Monday afternoon", "Finn wilts, and turns it down to 22°."]
+  expect tab.texts(css(".replay text")) == ["22°"]
+  tab.click("Stop")
+  tab.click("Replay the week")
+  expect tab.is_visible("Ada shivers, and turns it up to 22°.")
+  wait(30s)
+  tab.click("Replay the week")
+  tab.click("Boiling")
+  wait(30s)
+  expect tab.count(css(".replay")) == 0
+}
