@@ -13,6 +13,7 @@ It's written in Stet, whose pages are experimental.
 - Press a degree to mark a suspect's limit. **At least** and **At most** record what you only half know.
 - Press the names under a chart in the order that they came, or press a visit to pick someone.
 - Each day's chart draws the dial's path from your notes, and says where they miss a reading.
+- **Hint** finds a mistake if there is one, or else the next thing that follows from your notes. No case needs a guess.
 - There are four levels, with three to six suspects. The address names the case, so you can send it to a friend. The browser keeps your notes on the last 200 cases that you played.
 
 ## The rules
@@ -39,6 +40,7 @@ The rules are in site/src/rules, which has no vars or views. Rule 2 is kept by t
 **Only tested**
 
 - That the setter soon finds a week that passes, of the size that its level promises.
+- That hints are true, and lead all the way to the answer.
 - The charts, the verdict on each reading, noticing that a case is solved, and the totals at the end.
 - Saving, undo, addresses, and all else that the page draws or does.
 

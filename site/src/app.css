@@ -14,4 +14,4 @@ main {
   gap: 1rem;
 }
 
-aside { position: sticky; top: 1rem; max-height: calc(100dvh - 2rem); overflow-y: auto; border-radius: 0.75rem; }
+aside { display: grid; gap: 0.6rem; position: sticky; top: 1rem; max-height: calc(100dvh - 2rem); overflow-y: auto; border-radius: 0.75rem; }

@@ -4,6 +4,7 @@ import ./game
 import ./rules/level { days_in_week }
 import ./views/day { Day }
 import ./views/finale { Finale }
+import ./views/hint_box { HintBox }
 import ./views/suspects { Suspects }
 import ./views/toolbar { Toolbar }
 
@@ -39,5 +40,5 @@ view Case() {
   <section class="week" aria-label="The week">
     for day in 0..days_in_week { <Day day={day}/> }
   </section>
-  <aside><Suspects/></aside>
+  <aside><HintBox/><Suspects/></aside>
 }

@@ -5,6 +5,7 @@ import extra/undo { History }
 import ./cast { cast_of }
 import ./rules/casebook { Casebook }
 import ./rules/dial { Limit, Person }
+import ./rules/hints { next_hint }
 import ./rules/level { CaseId, Level }
 import ./rules/notebook { Mark, Notebook }
 import ./rules/setter { set_case }
@@ -32,6 +33,10 @@ pub live is_blank = @notes == Notebook.blank(@puzzle)
 pub live can_undo = @history.can_undo()
 pub live can_redo = @history.can_redo()
 
+// The case for which a hint has been asked since the last move.
+var hinted_case: CaseId? = none
+pub live hint = if @hinted_case == @id { next_hint(@puzzle, @notes) } else { none }
+
 task forget_other_cases_steps {
   restart on @id
 
@@ -48,6 +53,10 @@ task name_case_in_address {
 pub fn name(person: Person) -> Text { @coworkers[person].first_name }
 pub fn limit_name(limit: Limit) -> Text { "{name(limit.person)}’s {limit.end.word}" }
 
+pub fn mark_text(mark: Mark) -> Text {
+  "{limit_name(mark.limit)} is {mark.relation.words} {mark.degrees}°"
+}
+
 pub fn open(case: CaseId) { router.push("?case={case.code()}") }
 
 pub fn open_level(chosen: Level) {
@@ -63,6 +72,18 @@ pub fn place(stretch: Size, turn: Size, visitor: Person?) {
 pub fn toggle_visitor(stretch: Size, person: Person) {
   clue = @puzzle.clues[stretch]
   change((edit draft) => draft.toggle_visitor(stretch, clue, person))
+}
+
+pub fn ask_for_hint() {
+  @hinted_case = @id
+  if @hint is some(hint) and hint.stretch() is some(stretch) {
+    Window.scroll_into_view("day-{stretch / @id.level.stretches_a_day}")
+  }
+}
+
+pub fn follow_hint() {
+  advice = @hint else return
+  change((edit draft) => advice.apply(edit draft))
 }
 
 pub fn start_over() {
@@ -90,6 +111,7 @@ fn change(make_change: fn(edit Notebook)) {
 }
 
 fn save(draft: Notebook) {
+  @hinted_case = none
   case = @id
   @casebook.change(it => it.keep(case, draft))
 }

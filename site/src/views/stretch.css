@@ -1,6 +1,7 @@
 .stretch { min-width: 0; padding: 0.3rem 0 0.4rem; border-radius: 0.5rem; transition: background-color 200ms; }
 .fits { background: color-mix(in srgb, var(--right) 11%, transparent); }
 .clashes { background: color-mix(in srgb, var(--wrong) 12%, transparent); }
+.hinted { box-shadow: inset 0 0 0 3px var(--brass); }
 
 h4 {
   display: flex;

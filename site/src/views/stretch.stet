@@ -14,6 +14,7 @@ pub view Stretch(stretch: Size) {
     class="stretch"
     id="stretch-{stretch}"
     role="group"
+    class.hinted={game.hint is some(hint) and hint.stretch() == stretch}
     class.fits={@verdict == :fits}
     class.clashes={@verdict is :misses(_) | :leaves_out(_)}
     aria-label={stretch_name(game.id.level, stretch)}

@@ -73,7 +73,7 @@ view Scale(limit: Limit, pen: Relation) {
         class.chosen={@span.exact() == degrees}
         class.ruled-out={not @span.has(degrees)}
         class.bearable={@known.warmest.low <= degrees <= @known.coldest.high}
-        aria-label="{game.limit_name(limit)} is {pen.words} {degrees}°"
+        aria-label={game.mark_text(mark)}
         aria-pressed={game.notes.marks.has(mark)}
         tabindex={if degrees == @current { 0 } else { -1 }}
         on.focus={@current = degrees}

@@ -1,0 +1,88 @@
+// A hint comes in two parts: where to look, and then what's to be found there.
+import icons { Icon }
+import ../game
+import ../rules/hints { Hint }
+import ../rules/notebook { Mark }
+import ../wording { ordinals, stretch_name }
+
+pub view HintBox() {
+  var is_spelled_out = false
+  live explained = game.traces.count(followed => followed.verdict == :fits)
+  live label = if game.hint is none {
+    "Hint"
+  } else if @is_spelled_out {
+    "Put it in my notes"
+  } else {
+    "Tell me"
+  }
+
+  fn go_on() {
+    if game.hint is none {
+      @is_spelled_out = false
+      game.ask_for_hint()
+    } else if @is_spelled_out {
+      game.follow_hint()
+    } else {
+      @is_spelled_out = true
+    }
+  }
+
+  <section
+    class="hint-box sheet"
+    class.open={game.hint is not none}
+    aria-label="Progress and hints"
+  >
+    <label>
+      <span id="progress">"{@explained} of {game.traces.size} readings explained"</span>
+      <progress max={game.traces.size} value={@explained}></progress>
+    </label>
+    <button disabled={game.is_solved} on.click={go_on()}>
+      <Icon name={icons.lightbulb}/>{@label}
+    </button>
+    <div class="words" aria-live="polite">
+      if game.hint is some(hint) {
+        <p id="hint">
+          if @is_spelled_out { {spell_out(hint)} } else { {nudge(hint)} }
+        </p>
+      }
+    </div>
+  </section>
+}
+
+fn named(stretch: Size) -> Text { stretch_name(game.id.level, stretch) }
+
+fn nudge(hint: Hint) -> Text {
+  match hint {
+    :wrong_mark(mark) => "Check your notes on {game.name(mark.limit.person)}."
+    :wrong_visit(stretch, _, _) => "Check your visits on {named(stretch)}."
+    :limit(stretch, mark) =>
+      "What does {named(stretch)} tell you about {game.name(mark.limit.person)}?"
+    :order(stretch, _) => "You know enough to fill in {named(stretch)}."
+  }
+}
+
+fn spell_out(hint: Hint) -> Text {
+  match hint {
+    :wrong_mark(mark) => "It isn’t true that {game.mark_text(mark)}."
+    :wrong_visit(stretch, turn, person) =>
+      "{game.name(person)} didn’t come {ordinals[turn]} on {named(stretch)}."
+    :limit(stretch, mark) => "{movement(stretch)} {reason(stretch, mark)}"
+    :order(stretch, lineup) => {
+      names = lineup.map(person => game.name(person)).join(", then ")
+      "{movement(stretch)} With your notes, it can only have been {names}."
+    }
+  }
+}
+
+fn movement(stretch: Size) -> Text {
+  clue = game.puzzle.clues[stretch]
+  "On {named(stretch)} the dial began at {clue.before}° and ended at {clue.after}°."
+}
+
+fn reason(stretch: Size, mark: Mark) -> Text {
+  if game.notes.visits[stretch] is [some(person)] {
+    return "Only {game.name(person)} passed, so {game.mark_text(mark)}."
+  }
+
+  "With your notes, no order of visits does that unless {game.mark_text(mark)}."
+}
