@@ -46,7 +46,7 @@ The rules are in site/src/rules, which has no vars or views. Rule 2 is kept by t
 
 ## Stet's parts
 
-The page uses the look, icons, menus, tooltips, shortcuts, list_keys and extra/undo. It leaves out these:
+The page uses the look, icons, dialog, menus, tooltips, shortcuts, list_keys and extra/undo. It leaves out these:
 
 - extra/sortable orders a full list, but a lineup has empty visits, visits that can't move, and strangers to name.
 - widgets/range_slider always has both ends set, but a limit can be unknown, or only bounded.

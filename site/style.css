@@ -17,6 +17,7 @@
 }
 
 body { background: var(--desk); color: var(--ink); }
+h2, h3 { font-family: var(--font-heading); }
 
 .sheet {
   padding: 0.8rem 0.9rem;

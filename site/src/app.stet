@@ -5,6 +5,8 @@ import ./rules/level { days_in_week }
 import ./views/day { Day }
 import ./views/finale { Finale }
 import ./views/hint_box { HintBox }
+import ./views/legend { Legend }
+import ./views/masthead { Masthead }
 import ./views/suspects { Suspects }
 import ./views/toolbar { Toolbar }
 
@@ -26,7 +28,7 @@ view Page() {
       none => return
     }}
   >
-    <h1>"Who Touched the Thermostat?"</h1>
+    <Masthead/>
     <main>
       <Toolbar/>
       <Case key={game.id.code()}/>
@@ -39,6 +41,7 @@ view Case() {
   if game.is_solved { <Finale/> }
   <section class="week" aria-label="The week">
     for day in 0..days_in_week { <Day day={day}/> }
+    <Legend/>
   </section>
   <aside><HintBox/><Suspects/></aside>
 }

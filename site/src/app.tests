@@ -11,3 +11,30 @@ test "the week's readings are drawn at their heights" {
   expect tab.attribute(css("#day-0 .reading", text: "17°"), "transform") == "translate(36 124)"
   expect tab.attribute(css("#day-1 .reading", text: "24°"), "transform") == "translate(384 54)"
 }
+
+test "the help's example follows the rule" {
+  tab = open_tab("/")
+  tab.click("How to play")
+  for (found, outcome) in [
+    ("16", "turns it to 20°."), ("23", "leaves it alone."), ("27", "turns it to 23°."),
+  ] {
+    tab.type("The dial before Gus passes", found)
+    expect tab.has_text(css("output"), "He finds {found}°, and {outcome}")
+  }
+
+  tab.click("To the case")
+  expect tab.count(css("output")) == 0
+}
+
+test "the largest case fits a phone" {
+  set_time_limit(120s)
+  tab = open_tab("/?case=boiling-1")
+  tab.resize(360, 740)
+  expect not tab.overflows_horizontally(css("html"))
+  expect not tab.overflows_horizontally(css("aside"))
+}
+
+test "random play never breaks the page" {
+  set_time_limit(120s)
+  open_tab("/?case={each("mild-2", "boiling-3")}").run_random_steps(60)
+}
