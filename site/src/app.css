@@ -14,7 +14,15 @@ main {
   gap: 1rem;
 }
 
-aside { display: grid; gap: 0.6rem; position: sticky; top: 1rem; max-height: calc(100dvh - 2rem); overflow-y: auto; border-radius: 0.75rem; }
+aside {
+  display: grid;
+  gap: 0.6rem;
+  position: sticky;
+  top: 1rem;
+  max-height: calc(100dvh - 2rem);
+  overflow-y: auto;
+  border-radius: 0.75rem;
+}
 
 /* On a narrow screen the days slide sideways, which keeps the suspects close under the chart. */
 @media (width < 52rem) {

@@ -12,7 +12,7 @@ pub fn time_of_day(level: Level, stretch: Size) -> Text {
   } else if place == level.stretches_a_day - 1 {
     "afternoon"
   } else {
-    "lunch hour"
+    "lunchtime"
   }
 }
 

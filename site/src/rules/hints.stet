@@ -49,7 +49,8 @@ fn easiest_deduction(puzzle: Puzzle, notes: Notebook) -> Hint? {
     }
   }
 
-  found.min_by(((effort, _)) => effort).map(((_, hint)) => hint)
+  (_, easiest) = try found.min_by(((effort, _)) => effort)
+  easiest
 }
 
 fn new_mark(lead: Lead, known: [Bounds], limit: Limit) -> Mark? {

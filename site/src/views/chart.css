@@ -10,7 +10,14 @@ text { text-anchor: middle; dominant-baseline: central; }
 .reading rect { fill: var(--tint); stroke: var(--paper); stroke-width: 1.5; }
 .reading text { fill: white; font-size: 13px; font-weight: 700; }
 
-.mystery { stroke: var(--ink); stroke-width: 2; stroke-dasharray: 0 6; stroke-linecap: round; opacity: 0.5; }
+.mystery {
+  stroke: var(--ink);
+  stroke-width: 2;
+  stroke-dasharray: 0 6;
+  stroke-linecap: round;
+  opacity: 0.5;
+}
+
 .vacancy { stroke: var(--ink); stroke-dasharray: 3 4; opacity: 0.18; }
 .doubt { fill: var(--ink); opacity: 0.08; }
 .dial { stroke: var(--ink); stroke-width: 2.5; stroke-linecap: round; }

@@ -31,8 +31,8 @@ fn objection(stretch: Size) -> Text? {
   reading = game.puzzle.clues[stretch].after
   match game.traces[stretch].verdict {
     :misses(ending) =>
-      "By your notes the {time} ends at {span_text(ending)}, but the reading is {reading}°."
-    :leaves_out(person) => "{game.name(person)} was seen in the {time}, but isn’t in your order."
+      "By your notes this {time} ends at {span_text(ending)}, but the reading is {reading}°."
+    :leaves_out(person) => "{game.name(person)} was seen this {time}, but isn’t in your order."
     :fits | :undecided => none
   }
 }

@@ -25,8 +25,23 @@ p { margin: 0; }
   rotate: -4deg;
 }
 
-.charges { --face-size: 1.9rem; display: grid; gap: 0.3rem; margin: 0; padding: 0; font-size: 0.85rem; }
-.charges li { display: grid; grid-template-columns: auto 1fr; align-items: center; gap: 0.6rem; margin: 0; }
+.charges {
+  --face-size: 1.9rem;
+  display: grid;
+  gap: 0.3rem;
+  margin: 0;
+  padding: 0;
+  font-size: 0.85rem;
+}
+
+.charges li {
+  display: grid;
+  grid-template-columns: auto 1fr;
+  align-items: center;
+  gap: 0.6rem;
+  margin: 0;
+}
+
 .charges strong { color: var(--person); }
 .bar { height: 0.35rem; border-radius: 1rem; background: var(--person); }
 
@@ -42,7 +57,14 @@ p { margin: 0; }
   overflow: hidden;
 }
 
-.scene { flex: 1; display: grid; grid-template-rows: minmax(5.5rem, auto) auto; align-items: center; font-size: 0.9rem; }
+.scene {
+  flex: 1;
+  display: grid;
+  grid-template-rows: minmax(5.5rem, auto) auto;
+  align-items: center;
+  font-size: 0.9rem;
+}
+
 .passer { --face-size: 3rem; display: flex; align-items: center; gap: 0.6rem; }
 .passer small { display: block; color: var(--brass); }
 

@@ -1,4 +1,9 @@
-.legend { padding: 0.8rem 0.9rem; border: 1.5px dashed color-mix(in srgb, var(--ink) 25%, transparent); border-radius: 0.75rem; }
+.legend {
+  padding: 0.8rem 0.9rem;
+  border: 1.5px dashed color-mix(in srgb, var(--ink) 25%, transparent);
+  border-radius: 0.75rem;
+}
+
 h3 { margin: 0; font-size: 1.15rem; }
 p { display: flex; align-items: center; gap: 0.8rem; margin: 0.8rem 0 0; font-size: 0.85rem; }
 svg { flex: none; width: 2.5rem; }

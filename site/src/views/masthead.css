@@ -5,7 +5,15 @@
   color: #fffcf5;
 }
 
-div { display: flex; align-items: center; gap: 0.5rem 1rem; max-width: var(--page-width); margin: 0 auto; padding: 0.8rem 1rem; }
+div {
+  display: flex;
+  align-items: center;
+  gap: 0.5rem 1rem;
+  max-width: var(--page-width);
+  margin: 0 auto;
+  padding: 0.8rem 1rem;
+}
+
 hgroup { flex: 1; }
 h1 { margin: 0; font-size: clamp(1.1rem, 3.4vw, 2rem); line-height: 1.15; }
 p { margin: 0.2rem 0 0; color: #cfe0da; font-size: 0.92rem; }

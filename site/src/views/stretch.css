@@ -1,4 +1,11 @@
-.stretch { min-width: 0; padding: 0.3rem 0 0.4rem; border-radius: 0.5rem; transition: background-color 200ms; }
+.stretch {
+  min-width: 0;
+  box-shadow: inset 0 0 0 1.5px var(--paper);
+  padding: 0.3rem 0 0.4rem;
+  border-radius: 0.5rem;
+  transition: background-color 200ms;
+}
+
 .fits { background: color-mix(in srgb, var(--right) 11%, transparent); }
 .clashes { background: color-mix(in srgb, var(--wrong) 12%, transparent); }
 .hinted { box-shadow: inset 0 0 0 3px var(--brass); }
@@ -9,7 +16,7 @@ h4 {
   justify-content: center;
   margin: 0.2rem 0;
   color: var(--muted-foreground);
-  font: italic 0.72rem var(--font-heading);
+  font: min(0.75rem, 3.1cqw) var(--font-sans);
 }
 
 .fits h4 { color: var(--right); }
@@ -18,7 +25,19 @@ h4 {
 .visits { display: flex; justify-content: space-evenly; }
 .visit { --face-size: min(2.4rem, 8.6cqw); position: relative; width: 0; }
 .visit, .slot { display: flex; flex-direction: column; align-items: center; gap: 0; }
-.slot { width: var(--face-size); min-width: 0; max-width: none; height: auto; padding: 0; border: 0; background: none; box-shadow: none; cursor: pointer; }
+
+.slot {
+  width: var(--face-size);
+  min-width: 0;
+  max-width: none;
+  height: auto;
+  padding: 0;
+  border: 0;
+  background: none;
+  box-shadow: none;
+  cursor: pointer;
+}
+
 .slot::after { content: none; }
 
 .name { color: var(--person); font-size: 0.72rem; font-weight: 700; line-height: 1.4; }
@@ -51,8 +70,31 @@ h4 {
 
 .choice { --face-size: 1.6rem; display: flex; align-items: center; gap: 0.5rem; }
 
-.sightings { display: flex; flex-wrap: wrap; justify-content: center; gap: 3px; color: var(--muted-foreground); }
-.sightings > * { padding: 0 0.35rem; border: 1px solid transparent; border-radius: 1rem; font-size: 0.72rem; line-height: 1.4rem; white-space: nowrap; }
+.sightings {
+  display: flex;
+  flex-wrap: wrap;
+  justify-content: center;
+  gap: 3px;
+  color: var(--muted-foreground);
+}
+
+.sightings > * {
+  padding: 0 0.35rem;
+  border: 1px solid transparent;
+  border-radius: 1rem;
+  font-size: 0.72rem;
+  line-height: 1.4rem;
+  white-space: nowrap;
+}
+
 .sightings .unseen { border: 1px dashed; }
-.sightings button { border-color: var(--person); background: var(--person); color: var(--paper); font-weight: 700; cursor: pointer; }
+
+.sightings button {
+  border-color: var(--person);
+  background: var(--person);
+  color: var(--paper);
+  font-weight: 700;
+  cursor: pointer;
+}
+
 .sightings [aria-pressed="true"] { background: none; color: var(--person); }

@@ -35,7 +35,7 @@ test "leaving out someone who was seen is pointed out, and their name puts them 
   tab.click(role(:option, "Finn"))
   tab.click("Wednesday afternoon, 2nd visit")
   tab.click(role(:option, "Eva"))
-  expect tab.texts(css(".objection")) == ["Ada was seen in the afternoon, but isn’t in your order."]
+  expect tab.texts(css(".objection")) == ["Ada was seen this afternoon, but isn’t in your order."]
   tab.click("Ada, seen on Wednesday afternoon")
   expect tab.texts(css("#stretch-5 .name")) == ["Finn", "Ada"]
   expect tab.count(css(".objection")) == 0
@@ -45,7 +45,7 @@ test "a stretch says whether the notes explain its reading" {
   tab = open_tab("/")
   tab.click("Ada’s lowest is exactly 20°")
   expect tab.texts(css(".objection"))
-    == ["By your notes the morning ends at 20°, but the reading is 22°."]
+    == ["By your notes this morning ends at 20°, but the reading is 22°."]
   expect tab.count(css("#stretch-0.clashes")) == 1 and tab.count(css(".fits")) == 0
   tab.click("Ada’s lowest is exactly 22°")
   expect tab.count(css("#stretch-0.fits")) == 1 and tab.count(css(".clashes")) == 0

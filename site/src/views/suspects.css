@@ -1,4 +1,11 @@
-header { display: flex; flex-wrap: wrap; align-items: center; justify-content: space-between; gap: 0.5rem; }
+header {
+  display: flex;
+  flex-wrap: wrap;
+  align-items: center;
+  justify-content: space-between;
+  gap: 0.5rem;
+}
+
 h2 { margin: 0; font-size: 1.15rem; }
 p { margin: 0.6rem 0 0; font-size: 0.8rem; }
 
@@ -7,9 +14,21 @@ p { margin: 0.6rem 0 0; font-size: 0.8rem; }
 .who { --face-size: 2rem; display: flex; align-items: center; gap: 0.5rem; }
 .who h3 { margin: 0; font-size: 1rem; color: var(--person); }
 .who .muted { font-size: 0.78rem; }
-.range { margin-left: auto; font-size: 0.85rem; font-weight: 600; font-variant-numeric: tabular-nums; }
 
-.scale { display: grid; grid-template-columns: 2.7rem repeat(13, minmax(0, 1fr)); align-items: center; gap: 1px; }
+.range {
+  margin-left: auto;
+  font-size: 0.85rem;
+  font-weight: 600;
+  font-variant-numeric: tabular-nums;
+}
+
+.scale {
+  display: grid;
+  grid-template-columns: 2.7rem repeat(13, minmax(0, 1fr));
+  align-items: center;
+  gap: 1px;
+}
+
 .scale span { font-size: 0.7rem; }
 
 .scale button {
@@ -24,7 +43,7 @@ p { margin: 0.6rem 0 0; font-size: 0.8rem; }
   transition: background-color 120ms, color 120ms;
 }
 
-.scale .ruled-out { background: none; color: color-mix(in srgb, var(--ink) 28%, transparent); }
+.scale .ruled-out { background: none; color: color-mix(in srgb, var(--ink) 38%, transparent); }
 .scale .bearable { background: color-mix(in srgb, var(--person) 20%, transparent); }
 .scale .chosen { background: var(--person); color: var(--paper); font-weight: 700; }
 .scale button:hover, .scale [aria-pressed="true"] { box-shadow: inset 0 0 0 2px var(--person); }

@@ -21,9 +21,7 @@ pub view Suspects() {
       </div>
     </header>
     for person in 0..game.coworkers.size { <Suspect person={person} pen={@pen}/> }
-    <p class="muted">
-      "Press a degree to mark a limit as {@pen.words} that. Press it again to erase."
-    </p>
+    <p class="muted">"Press a degree to mark it, and again to erase it."</p>
   </section>
 }
 

@@ -1,4 +1,11 @@
-.toolbar { grid-column: 1 / -1; display: flex; flex-wrap: wrap; align-items: center; gap: 0.3rem 1rem; }
+.toolbar {
+  grid-column: 1 / -1;
+  display: flex;
+  flex-wrap: wrap;
+  align-items: center;
+  gap: 0.3rem 1rem;
+}
+
 .group { display: flex; align-items: center; }
 .moves { margin-left: auto; }
 .segmented { background: color-mix(in srgb, var(--ink) 8%, transparent); }
