@@ -61,3 +61,19 @@ test "the replay goes through the visits, and can be stopped, restarted and left
   wait(30s)
   expect tab.count(css(".replay")) == 0
 }
+
+test "a large case can be left for a small solved one late in its replay" {
+  set_time_limit(120s)
+  tab = open_tab("/")
+  nearly_solve(tab)
+  tab.click("Finn’s highest is exactly 22°")
+  tab.click("Boiling")
+  while not tab.is_visible("Case closed") {
+    for button in ["Hint", "Tell me", "Put it in my notes"] { tab.click(button) }
+  }
+
+  tab.click("Replay the week")
+  wait(35s)
+  tab.click("Mild")
+  expect tab.is_visible("Everyone did. But mostly Eva.") and tab.is_visible("Replay the week")
+}
