@@ -66,7 +66,6 @@ fn sequences(length: Size, headcount: Size) -> List<Lineup> {
     if lineup.size == length and lineup.all(person => person < headcount) { found.has(lineup) }
   } by {
     prove shorter.has(lineup[..length - 1])
-    prove lineup == lineup[..length - 1] + [lineup[length - 1]]
   }
 
   found
@@ -78,13 +77,7 @@ fn continuations(start: Lineup, headcount: Size) -> List<Lineup> {
   }
 
   var found = List<Lineup>()
-  for next in 0..headcount {
-    invariant every person: Person {
-      if person < next { found.has(start + [person]) }
-    }
-
-    found.push(start + [next])
-  }
+  for next in 0..headcount { found.push(start + [next]) }
 
   found
 }

@@ -38,8 +38,6 @@ pub fn Lead.narrow(self, known: [Bounds], limit: Limit) -> Span {
 
   var span = known[limit.person].span(limit.end)
   while span.least < span.most {
-    invariant @keeps(known, limit, span)
-
     if @candidates(supposing(known, limit, Span.only(span.least))).is_empty() {
       span.least += 1
     } else if @candidates(supposing(known, limit, Span.only(span.most))).is_empty() {
@@ -68,8 +66,6 @@ fn Lead.follow(self, known: [Bounds]) -> List<Bounds> {
 
   var learned: List<Bounds> = known
   for limit in all_limits(known.size) {
-    invariant @loses_nothing(known, learned)
-
     learned = supposing(learned, limit, @narrow(learned, limit))
   }
 
