@@ -102,9 +102,14 @@ fn needs_a_morning(ranges: [Range], limit: Limit) -> Bool {
 
 // Names the visitor for each visit whose place in the order makes no difference to the reading.
 fn Stretch.idle_visits(self, ranges: [Range]) -> List<Person?> {
-  orders = lookalikes(ranges, @lineup, @start)
-  List.filled_by(@lineup.size, turn => {
-    if orders.any(order => order[turn] != @lineup[turn]) { some(@lineup[turn]) } else { none }
+  // Leaving out the rest of the office leaves far fewer orders to search.
+  visitors = @lineup.map(person => ranges[person])
+  turns: Lineup = List.filled_by(@lineup.size, turn => turn)
+  orders = lookalikes(visitors, turns, @start)
+  turns.map(turn => if orders.any(order => order[turn] != turn) {
+    some(@lineup[turn])
+  } else {
+    none
   })
 }
 
