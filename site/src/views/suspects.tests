@@ -44,3 +44,17 @@ test "the chart follows a mark" {
   expect tab.count(css(".miss")) == 0
   expect tab.count(css(`#day-0 .dial[d="M36 124H105M105 74H175"]`)) == 1
 }
+
+test "the chart shades what the notes only narrow down" {
+  tab = open_tab("/")
+  tab.click("At least")
+  tab.click("Ada’s lowest is at least 20°")
+  tab.click("Ada’s highest is at least 25°")
+  tab.click("At most")
+  tab.click("Ada’s lowest is at most 23°")
+
+  // Ada might bear 20° to 28°, surely bears 23° to 25°, and leaves the dial at 20° to 23°.
+  expect tab.attribute(css("#day-0 .maybe"), "d") == "M0 94V14"
+  expect tab.attribute(css("#day-0 .surely"), "d") == "M0 64V44"
+  expect tab.attribute(css("#day-0 .doubt"), "d") == "M105 94H175V64H105z"
+}
