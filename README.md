@@ -24,7 +24,7 @@ It's written in Stet, whose pages are experimental.
 4. Visits whose order makes no difference are given. If the same people in another order would leave the same reading, every visit that differs between the two orders is filled in from the start.
 5. A case has exactly one answer.
 
-The brief leaves these open, so they're this page's own choices. The dial runs from 16° to 28°, and is reset overnight, so each day opens with a new reading. You're told how many people passed between two readings, and nobody passes twice in that time.
+The brief leaves these open, so they're this page's own choices. The dial runs from 16° to 28°, and is reset overnight, so each day opens with a new reading. You're told how many people passed between two readings, and nobody passes twice in that time. A lone visitor has no order to work out, but may have gone unseen, and then you have to name them.
 
 ## What's proved, and what's only tested
 
@@ -33,7 +33,7 @@ The rules are in site/src/rules, which has no vars or views. Rule 2 is kept by t
 **Proved**
 
 - Rule 1, for every range and setting of the dial (dial.stet).
-- Every case keeps rules 3, 4 and 5, and its readings and witnesses tell the truth (puzzle.stet). The setter makes up weeks at random, and each is checked as it's made. What's proved is that a week that passes the check keeps those rules. For rule 3 the claim shares the check's definition of evidence, and that definition is only tested.
+- Every case keeps rules 3, 4 and 5, and its readings and witnesses tell the truth (puzzle.stet). The setter makes up weeks at random, and each is checked as it's made. What's proved is that a week that passes the check keeps those rules. The claims share the check's definitions of evidence, of agreeing with the witnesses and of giving a visit, and those definitions are only tested.
 - The solver never rules out a limit or an order that fits the clues (bounds.stet, solver.stet).
 - Marking one person's limit leaves the visits, and the marks on everyone else, in place.
 
