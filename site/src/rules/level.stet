@@ -29,6 +29,11 @@ pub fn CaseId.parse(code: Str) -> CaseId? {
   CaseId { level: try Level.from_name(name), number: try CaseNumber.of(try digits.to_int()) }
 }
 
+// A link opens the case that it was made for.
+pub proof fn code_reads_back(id: CaseId) {
+  claim CaseId.parse(id.code()) == id
+}
+
 pub fn CaseId.plus(self, step: Int) -> CaseId? {
   CaseId { level: @level, number: try CaseNumber.of(@number + step) }
 }

@@ -1,0 +1,152 @@
+// Links and saved notes name a case only by its level and number. So once a case is published, it
+// has to stay the same, in all that the player is told and has to find. If a test here fails, undo
+// the change, or give the new cases new addresses. Don't update what's expected.
+import codec
+import sha256
+import test_tabs { css, open_tab }
+import ./cast { cast_of }
+import ./rules/level { CaseId, Level }
+import ./rules/setter { set_case }
+
+fn names_in(id: CaseId) -> List<Text> { cast_of(id).map(coworker => copy coworker.first_name) }
+
+// The first line has the suspects. Each other line is a stretch, with its readings, the real order,
+// the given visits and the people who were seen.
+fn case_file(id: CaseId) -> Text {
+  puzzle = set_case(id)
+  names = names_in(id)
+  var suspects = List<Text>()
+  for person, range in puzzle.answer.ranges {
+    suspects.push("{names[person]} {range.low}-{range.high}")
+  }
+
+  var lines: List<Text> = [suspects.join(", ")]
+  for stretch, clue in puzzle.clues {
+    order = puzzle.answer.lineups[stretch].map(person => names[person]).join(" ")
+    given = clue.given.map(visitor => if visitor is some(person) { names[person] } else { "?" })
+    seen = clue.seen.map(person => names[person]).join(" ")
+    lines.push("{clue.before} {order} {clue.after}, given [{given.join(" ")}], seen [{seen}]")
+  }
+
+  lines.join("\n")
+}
+
+fn fingerprint(level: Level) -> Text {
+  var files = ""
+  for number in 1..=20 { files.add(case_file(CaseId { level, number })) }
+  for number in [365, 65_537, 999_999] { files.add(case_file(CaseId { level, number })) }
+  codec.hex(sha256.sha256(files)[..8])
+}
+
+test "Mild 1 stays as it was published" {
+  expect case_file(CaseId { level: :mild, number: 1 }) == """
+    Ada 22-24, Eva 25-26, Finn 19-22
+    17 Ada 22, given [Ada], seen []
+    22 Eva Finn 22, given [? ?], seen [Eva Finn]
+    27 Eva 26, given [Eva], seen []
+    26 Eva Ada 24, given [? ?], seen [Ada Eva]
+    17 Finn Eva 25, given [? ?], seen [Eva Finn]
+    25 Ada Eva 25, given [? ?], seen [Ada]
+    18 Finn 19, given [Finn], seen []
+    19 Finn Eva 25, given [? ?], seen [Finn]
+    27 Ada Eva 25, given [? ?], seen [Ada]
+    25 Eva Finn 22, given [? ?], seen [Eva Finn]
+    """
+}
+
+test "Warm 1 stays as it was published" {
+  expect case_file(CaseId { level: :warm, number: 1 }) == """
+    Ada 19-23, Ben 24-25, Eva 18-22, Finn 26-27
+    28 Finn 27, given [?], seen []
+    27 Eva 22, given [?], seen []
+    28 Finn Ada Ben 24, given [? ? ?], seen [Ada Finn]
+    24 Ada Finn 26, given [? ?], seen [Ada Finn]
+    28 Ben Ada 23, given [? ?], seen [Ada Ben]
+    23 Finn Eva 22, given [? ?], seen [Eva Finn]
+    16 Eva 18, given [?], seen []
+    18 Ada 19, given [Ada], seen []
+    24 Ada Finn Ben 25, given [? ? ?], seen [Ada Ben]
+    25 Finn Eva Ben 24, given [? ? ?], seen [Ben Eva Finn]
+    """
+}
+
+test "Heated 1 stays as it was published" {
+  expect case_file(CaseId { level: :heated, number: 1 }) == """
+    Ada 21-23, Ben 24-25, Eva 26-27, Finn 20-24, Gus 17-19
+    28 Eva 27, given [?], seen []
+    27 Finn 24, given [Finn], seen []
+    24 Ada Eva 26, given [? ?], seen [Ada]
+    22 Ada Ben 24, given [? ?], seen [Ada Ben]
+    24 Eva Ben 25, given [? ?], seen [Eva]
+    25 Ben Gus Ada 21, given [? ? ?], seen [Ben]
+    23 Eva Gus Finn 20, given [? ? ?], seen [Eva Gus]
+    20 Ben Gus 19, given [? ?], seen [Ben]
+    19 Gus Eva Ada 23, given [? ? ?], seen [Eva Gus]
+    16 Gus 17, given [Gus], seen []
+    17 Gus Finn 20, given [? ?], seen [Finn]
+    20 Ben Ada 23, given [? ?], seen [Ada Ben]
+    28 Eva Finn 24, given [? ?], seen [Eva Finn]
+    24 Finn Eva Ben 25, given [? ? ?], seen [Ben Eva Finn]
+    25 Gus Ben 24, given [? ?], seen [Ben Gus]
+    """
+}
+
+test "Boiling 1 stays as it was published" {
+  expect case_file(CaseId { level: :boiling, number: 1 }) == """
+    Ada 24-26, Ben 21-22, Cleo 19-21, Eva 26-27, Finn 22-25, Gus 18-21
+    18 Ben 21, given [Ben], seen []
+    21 Finn Cleo 21, given [? ?], seen [Cleo Finn]
+    21 Gus Ada 24, given [? ?], seen [Gus]
+    18 Cleo 19, given [Cleo], seen []
+    19 Cleo Finn 22, given [? ?], seen [Cleo Finn]
+    22 Gus Eva 26, given [? ?], seen [Gus]
+    17 Gus Eva Finn 25, given [? ? ?], seen [Eva Finn Gus]
+    25 Gus 21, given [Gus], seen []
+    21 Eva Cleo 21, given [? ?], seen [Cleo Eva]
+    28 Eva 27, given [Eva], seen []
+    27 Ada 26, given [?], seen []
+    26 Finn Ben 22, given [Finn Ben], seen []
+    17 Gus 18, given [?], seen []
+    18 Cleo Ada 24, given [? ?], seen [Cleo]
+    24 Ben Eva 26, given [? ?], seen [Ben]
+    """
+}
+
+test "the first twenty cases of each level, and a few late ones, stay as they were published" {
+  set_time_limit(120s)
+  (level, published) = each(
+    (Level.mild, "36b78f9be01674c9"),
+    (Level.warm, "10e7a1f8b7b2696a"),
+    (Level.heated, "aed4971b8c396444"),
+    (Level.boiling, "4d4e67ccadc875bc"),
+  )
+  expect fingerprint(level) == published
+}
+
+test "a link keeps its spelling" {
+  expect Level.all.map(level => CaseId { level, number: 12 }.code())
+    == ["mild-12", "warm-12", "heated-12", "boiling-12"]
+}
+
+// The tests above run as native code, so this one checks that the page's JavaScript agrees.
+test "the page shows the published case" with test_tabs {
+  set_time_limit(120s)
+  id = CaseId { level: each(Level.all), number: each(1, 999_999) }
+  clues = set_case(id).clues
+  names = names_in(id)
+  tab = open_tab("/?case={id.code()}")
+  expect tab.texts(css(".suspect h3")) == names
+
+  var readings = List<Text>()
+  for stretch, clue in clues {
+    if stretch % id.level.stretches_a_day == 0 { readings.push("{clue.before}°") }
+    readings.push("{clue.after}°")
+    expect tab.texts(css("#stretch-{stretch} .given .name"))
+      == clue.given.filter_map(visitor => visitor).map(person => names[person])
+    expect tab.texts(css("#stretch-{stretch} .sightings button"))
+      == clue.seen.map(person => names[person])
+    expect tab.count(css("#stretch-{stretch} .visit")) == clue.given.size
+  }
+
+  expect tab.texts(css(".day .reading")) == readings
+}
