@@ -57,6 +57,7 @@ test "saved notes that don't suit the case are ignored" {
     ("[[0],", "[[1],"),
     ("[[0],", "["),
     ("[null,null]", "[9,null]"),
+    ("[[0],[null,null]", "[[0],[2,2]"),
   )
   tab.store(:local, "casebook", saved.replace(right, wrong))
   expect tab.count(css(".chosen")) == 0 and tab.count(css(".stretch")) == 10

@@ -54,9 +54,15 @@ pub fn Notebook.suits(self, puzzle: Puzzle) -> Bool {
 
 fn visits_suit(visits: [Person?], clue: Clue, headcount: Size) -> Bool {
   choices = clue.choices(headcount)
-  visits.size == clue.given.size and every turn, given in clue.given {
+  visits.size == clue.given.size and has_no_repeats(visits) and every turn, given in clue.given {
     visits[turn] == given
       or (given is none and visits[turn] is some(person) and choices.has(person))
+  }
+}
+
+fn has_no_repeats(visits: [Person?]) -> Bool {
+  every turn, visitor in visits {
+    every earlier in 0..turn { visitor is none or visits[earlier] != visitor }
   }
 }
 

@@ -51,3 +51,29 @@ test "a case is solved only when every limit and every visit is right" {
   notes.write(sample.mark(2, :high, :exactly, 23))
   expect not notes.solves(puzzle)
 }
+
+test "notes that no player could have written don't suit the case" {
+  puzzle = sample_puzzle()
+  var notes = Notebook.blank(puzzle)
+  expect notes.suits(puzzle)
+  (stretch, visits): (Size, List<Person?>) = each(
+    (0, [1, 1]),     // Nobody passes twice.
+    (0, [2, none]),  // Both visitors were seen, and this is neither.
+    (0, [none]),
+    (1, [3]),     // There are only three people.
+    (3, [none]),  // These visits are given.
+    (4, [2, 0]),
+  )
+  notes.visits[stretch] = visits
+  expect not notes.suits(puzzle)
+}
+
+test "marks that can't all be true, or that are about a stranger, don't suit the case" {
+  puzzle = sample_puzzle()
+  other = each(sample.mark(0, :high, :at_most, 20), sample.mark(3, :low, :exactly, 21))
+  var notes = Notebook.blank(puzzle)
+  notes.marks.push(sample.mark(0, :low, :at_least, 21))
+  expect notes.suits(puzzle)
+  notes.marks.push(other)
+  expect not notes.suits(puzzle)
+}
