@@ -16,6 +16,10 @@ pub fn Clue.unseen(self) -> Int { @given.count(visitor => visitor is none) - @se
 
 // The people who could have made the visits that aren't given.
 pub fn Clue.choices(self, headcount: Size) -> List<Person> {
+  claim every person: Person {
+    result.has(person) == if @unseen() == 0 { @seen.has(person) } else { person < headcount and not @given.has(person) }
+  }
+
   if @unseen() == 0 { return @seen }
   everyone: List<Person> = List.filled_by(headcount, person => person)
   everyone.filter(person => not @given.has(person))

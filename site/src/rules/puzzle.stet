@@ -6,6 +6,10 @@ import ./solver
 pub type Puzzle { pub readonly clues: List<Clue>, pub readonly answer: Answer }
   // The readings and the witnesses tell the truth.
   claim @answer.explains(@clues)
+  // So does the count of unseen visitors, and each real visitor is one that the player can choose.
+  claim every stretch, clue in @clues {
+    counts_everyone_once(clue, @answer.lineups[stretch], @answer.ranges.size)
+  }
   // A player who explains every clue can't be wrong.
   claim every other: Answer {
     if other.ranges.size == @answer.ranges.size and other.explains(@clues) { other == @answer }
@@ -25,6 +29,7 @@ pub fn Puzzle.checked(clues: List<Clue>, answer: Answer) -> Puzzle? {
   if not answer.explains(clues) { return none }
   if not all_limits(headcount).all(limit => leaves_evidence(clues, answer, limit)) { return none }
   for stretch, clue in clues {
+    if not counts_everyone_once(clue, answer.lineups[stretch], headcount) { return none }
     if not gives_enough(clue, answer.ranges, answer.lineups[stretch]) { return none }
   }
 
@@ -33,6 +38,14 @@ pub fn Puzzle.checked(clues: List<Clue>, answer: Answer) -> Puzzle? {
 }
 
 pub fn Puzzle.headcount(self) -> Size { @answer.ranges.size }
+
+fn counts_everyone_once(clue: Clue, lineup: Lineup, headcount: Size) -> Bool {
+  choices = clue.choices(headcount)
+  clue.seen.all(person => not clue.given.has(person))
+    and clue.unseen()
+      == lineup.count(person => not clue.given.has(person) and not clue.seen.has(person))
+    and lineup.all(person => clue.given.has(person) or choices.has(person))
+}
 
 fn leaves_evidence(clues: [Clue], answer: Answer, limit: Limit) -> Bool {
   any stretch, clue in clues {

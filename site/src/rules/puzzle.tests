@@ -32,3 +32,12 @@ test "a limit that no reading shows is refused, even if it could be deduced" {
   expect solver.solve(clues, 1) == answer
   expect Puzzle.checked(clues, answer) is none
 }
+
+// Either list would count someone twice, and so hide that a visitor went unseen.
+test "a witness who repeats a name, or names a given visitor, is refused" {
+  var clues = copy sample_clues
+  clues[0] =
+    each(Clue { ..clues[0], seen: [1, 1] }, Clue { ..clues[0], given: [1, none], seen: [1] })
+  expect solver.solve(clues, 3) == sample_answer
+  expect Puzzle.checked(clues, sample_answer) is none
+}
