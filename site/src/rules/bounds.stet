@@ -61,6 +61,15 @@ pub spec fn admits_all(known: [Bounds], ranges: [Range]) -> Bool {
 }
 
 pub fn supposing(known: [Bounds], limit: Limit, span: Span) -> List<Bounds> {
+  claim result.size == known.size
+  claim every person, bounds in result {
+    every range: Range {
+      bounds.admits(range)
+        == (known[person].admits(range)
+          and (person != limit.person or span.has(range.at(limit.end))))
+    }
+  }
+
   claim every ranges: List<Range> {
     if admits_all(known, ranges) and span.has(ranges[limit.person].at(limit.end)) {
       admits_all(result, ranges)

@@ -16,13 +16,15 @@ pub fn Clue.unseen(self) -> Int { @given.count(visitor => visitor is none) - @se
 
 // The people who could have made the visits that aren't given.
 pub fn Clue.choices(self, headcount: Size) -> List<Person> {
-  claim every person: Person {
-    result.has(person) == if @unseen() == 0 { @seen.has(person) } else { person < headcount and not @given.has(person) }
-  }
+  claim every person: Person { result.has(person) == @offers(person, headcount) }
 
   if @unseen() == 0 { return @seen }
   everyone: List<Person> = List.filled_by(headcount, person => person)
   everyone.filter(person => not @given.has(person))
+}
+
+pub spec fn Clue.offers(self, person: Person, headcount: Size) -> Bool {
+  if @unseen() == 0 { @seen.has(person) } else { person < headcount and not @given.has(person) }
 }
 
 // A range for each person, and a lineup for each stretch.

@@ -30,9 +30,7 @@ pub fn CaseId.parse(code: Str) -> CaseId? {
 }
 
 // A link opens the case that it was made for.
-pub proof fn code_reads_back(id: CaseId) {
-  claim CaseId.parse(id.code()) == id
-}
+pub proof fn code_reads_back(id: CaseId) { claim CaseId.parse(id.code()) == id }
 
 pub fn CaseId.plus(self, step: Int) -> CaseId? {
   CaseId { level: @level, number: try CaseNumber.of(@number + step) }

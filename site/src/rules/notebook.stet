@@ -2,7 +2,7 @@
 import json { Json }
 import ./bounds { Bounds, Span, supposing }
 import ./clues { Answer, Clue }
-import ./dial { Degrees, Limit, Person, dial_max, dial_min }
+import ./dial { Degrees, Limit, Person, Range, dial_max, dial_min }
 import ./puzzle { Puzzle }
 
 pub table Relation | words: Str | title: Str {
@@ -16,7 +16,22 @@ pub Relation is Json
 // A note such as "Ana's lowest is at most 21".
 pub data Mark is Json { limit: Limit, relation: Relation, degrees: Degrees }
 
+// Whether the mark would be true if its limit had this value.
+pub spec fn Mark.holds_at(self, value: Degrees) -> Bool {
+  match @relation {
+    :exactly => value == @degrees
+    :at_least => value >= @degrees
+    :at_most => value <= @degrees
+  }
+}
+
+pub spec fn Mark.is_true_of(self, range: Range) -> Bool {
+  @holds_at(if @limit.end == :low { range.low } else { range.high })
+}
+
 pub fn Mark.span(self) -> Span {
+  claim every degrees: Degrees { result.has(degrees) == @holds_at(degrees) }
+
   match @relation {
     :exactly => Span.only(@degrees)
     :at_least => Span { least: @degrees, most: dial_max }
@@ -39,12 +54,49 @@ pub type Notebook {
 
 pub Notebook is Json
 
+// What every player's notes are like. Notes that aren't so are ignored when they're read back, so
+// each move claims to keep this.
+pub spec fn Notebook.is_playable(self, puzzle: Puzzle) -> Bool {
+  could_all_be_true(@marks, puzzle.headcount())
+    and @visits.size == puzzle.clues.size
+    and every stretch, clue in puzzle.clues { respects(@visits[stretch], clue, puzzle.headcount()) }
+}
+
+spec fn could_all_be_true(marks: [Mark], headcount: Size) -> Bool {
+  marks.all(mark => mark.limit.person < headcount) and every person in 0..headcount {
+    any range: Range { leave_open(marks, person, range) }
+  }
+}
+
+// Whether all the marks on this person would be true if this were their range.
+pub spec fn leave_open(marks: [Mark], person: Int, range: Range) -> Bool {
+  every mark in marks { mark.limit.person != person or mark.is_true_of(range) }
+}
+
+// The given visits are as they were given, the others hold only people who are on offer, and nobody
+// is there twice.
+spec fn respects(visits: [Person?], clue: Clue, headcount: Size) -> Bool {
+  visits.size == clue.given.size
+    and (every turn, given in clue.given { given is none or visits[turn] == given })
+    and every turn, visitor in visits {
+      if visitor is some(person) {
+        (clue.given[turn] == person or clue.offers(person, headcount))
+          and every other in 0..visits.size { other == turn or visits[other] != person }
+      }
+    }
+}
+
 pub fn Notebook.blank(puzzle: Puzzle) -> Notebook {
+  claim result.is_playable(puzzle) and result.marks.is_empty()
+  claim every stretch, clue in puzzle.clues { result.visits[stretch] == clue.given }
+
   Notebook { marks: [], visits: puzzle.clues.map(clue => clue.given) }
 }
 
 // Whether a player could have written these notes about this case.
 pub fn Notebook.suits(self, puzzle: Puzzle) -> Bool {
+  claim result == @is_playable(puzzle)
+
   headcount = puzzle.headcount()
   @marks.all(mark => mark.limit.person < headcount)
     and @known(headcount).all(bounds => bounds.is_possible())
@@ -53,6 +105,8 @@ pub fn Notebook.suits(self, puzzle: Puzzle) -> Bool {
 }
 
 fn visits_suit(visits: [Person?], clue: Clue, headcount: Size) -> Bool {
+  claim result == respects(visits, clue, headcount)
+
   choices = clue.choices(headcount)
   visits.size == clue.given.size and has_no_repeats(visits) and every turn, given in clue.given {
     visits[turn] == given
@@ -61,9 +115,13 @@ fn visits_suit(visits: [Person?], clue: Clue, headcount: Size) -> Bool {
 }
 
 fn has_no_repeats(visits: [Person?]) -> Bool {
-  every turn, visitor in visits {
-    every earlier in 0..turn { visitor is none or visits[earlier] != visitor }
+  claim result == every turn in 0..visits.size {
+    every other in 0..visits.size {
+      visits[turn] is none or other == turn or visits[other] != visits[turn]
+    }
   }
+
+  every turn, visitor in visits { visitor is none or not visits[..turn].has(visitor) }
 }
 
 pub fn Notebook.write(edit self, mark: Mark) {
@@ -72,13 +130,56 @@ pub fn Notebook.write(edit self, mark: Mark) {
     if other.limit.person != mark.limit.person { @marks.has(other) }
   }
 
+  claim every puzzle: Puzzle {
+    if (old self).is_playable(puzzle) and mark.limit.person < puzzle.headcount() {
+      @is_playable(puzzle)
+    }
+  }
+
   @marks.retain(earlier => not mark.replaces(earlier))
   @marks.push(mark)
+  prove every range: Range {
+    if leave_open(old @marks, mark.limit.person, range) {
+      leave_open(@marks, mark.limit.person, mark.nearest(range))
+    }
+  }
 }
 
-pub fn Notebook.erase(edit self, mark: Mark) { @marks.retain(other => other != mark) }
+// The range that's most like this one, of those that the mark is true of.
+spec fn Mark.nearest(self, range: Range) -> Range {
+  value = range.at(@limit.end)
+  moved = if @holds_at(value) { value } else { @degrees }
+  match @limit.end {
+    :low => Range { low: moved, high: max(moved, range.high) }
+    :high => Range { low: min(moved, range.low), high: moved }
+  }
+}
+
+pub fn Notebook.erase(edit self, mark: Mark) {
+  claim @visits == old @visits
+  claim every other: Mark {
+    @marks.has(other) == (other != mark and (old @marks).has(other))
+  }
+
+  claim every puzzle: Puzzle {
+    if (old self).is_playable(puzzle) { @is_playable(puzzle) }
+  }
+
+  @marks.retain(other => other != mark)
+}
 
 pub fn Notebook.toggle(edit self, mark: Mark) {
+  claim @marks.has(mark) != (old @marks).has(mark) and @visits == old @visits
+  claim every other in old @marks {
+    if other.limit.person != mark.limit.person { @marks.has(other) }
+  }
+
+  claim every puzzle: Puzzle {
+    if (old self).is_playable(puzzle) and mark.limit.person < puzzle.headcount() {
+      @is_playable(puzzle)
+    }
+  }
+
   if @marks.has(mark) { @erase(mark) } else { @write(mark) }
 }
 
@@ -103,6 +204,11 @@ pub fn Notebook.toggle_visitor(edit self, stretch: Size, clue: Clue, person: Per
 
 // What the marks say of each person's range.
 pub fn Notebook.known(self, headcount: Size) -> List<Bounds> {
+  claim result.size == headcount
+  claim every person, bounds in result {
+    every range: Range { bounds.admits(range) == leave_open(@marks, person, range) }
+  }
+
   var known = List.filled(headcount, Bounds {})
   for mark in @marks { known = supposing(known, mark.limit, mark.span()) }
   known
