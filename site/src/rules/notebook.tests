@@ -77,3 +77,15 @@ test "marks that can't all be true, or that are about a stranger, don't suit the
   notes.marks.push(other)
   expect not notes.suits(puzzle)
 }
+
+test "a name takes the place of the last guess, and never of someone who was seen or given" {
+  (given, seen, before, after): (List<Person?>, List<Person>, List<Person?>, List<Person?>) = each(
+    ([none, none, none], [0, 1], [4, 1, none], [4, 1, 0]),
+    ([none, none, none], [0, 1], [4, 5, 1], [4, 0, 1]),
+    ([none, none, none], [0, 1], [1, 4, 5], [1, 4, 0]),
+    ([none, none, 2], [0], [4, 5, 2], [4, 0, 2]),
+  )
+  var notes = Notebook { marks: [], visits: [before] }
+  notes.toggle_visitor(0, Clue { before: 20, after: 20, given, seen }, 0)
+  expect notes.visits == [after]
+}
