@@ -111,6 +111,8 @@ fn change(make_change: fn(edit Notebook)) {
 }
 
 fn save(draft: Notebook) {
+  // Such notes would read back as blank, so a bug in a view could wipe out the player's work.
+  if not draft.suits(@puzzle) { panic("a move left notes that don't suit the case") }
   @hinted_case = none
   case = @id
   @casebook.change(it => it.keep(case, draft))

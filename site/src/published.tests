@@ -150,3 +150,24 @@ test "the page shows the published case" with test_tabs {
 
   expect tab.texts(css(".day .reading")) == readings
 }
+
+test "notes that were saved by the published page are still read" with test_tabs {
+  tab = open_tab("/?case=warm-1")
+  tab.store(
+    :local,
+    "casebook",
+    """
+      \{"entries":[\{"id":\{"level":"warm","number":1},"notes":\{"marks":[
+        \{"limit":\{"person":0,"end":"low"},"relation":"exactly","degrees":19},
+        \{"limit":\{"person":1,"end":"high"},"relation":"at_most","degrees":26},
+        \{"limit":\{"person":3,"end":"low"},"relation":"at_least","degrees":24}
+      ],"visits":[
+        [3],[null],[3,null,1],[null,null],[null,null],[null,null],[null],[0],[null,null,null],
+        [null,null,null]
+      ]}}]}
+      """,
+  )
+  expect tab.texts(css(".range")) == ["19° to ≥19°", "≤26° to ≤26°", "? to ?", "≥24° to ≥24°"]
+  expect tab.texts(css("#day-0 .name")) == ["Finn", "1st"]
+  expect tab.texts(css("#stretch-2 .name")) == ["Finn", "2nd", "Ben"]
+}

@@ -13,6 +13,21 @@ pub data Entry is Json { id: CaseId, notes: Notebook }
 pub data Casebook is Json { entries: List<Entry> = [] }
 
 pub fn Casebook.keep(edit self, id: CaseId, notes: Notebook) {
+  claim @entries.last() == Entry { id, notes }
+  claim every puzzle: Puzzle {
+    if notes.is_playable(puzzle) { @notes(id, puzzle) == notes }
+  }
+
+  claim @entries.size <= max(200, (old @entries).size)
+
+  // No other case's notes are changed, and none are lost until the casebook is full.
+  claim every entry in @entries { entry.id == id or (old @entries).has(entry) }
+  claim every entry in old @entries {
+    entry.id == id
+      or @entries.has(entry)
+      or (@entries.size >= 200 and (old @entries).first_where(other => other.id != id) == entry)
+  }
+
   @entries.retain(entry => entry.id != id)
   @entries.push(Entry { id, notes })
   if @entries.size > max_entries { _ = @entries.remove(0) }
@@ -21,6 +36,15 @@ pub fn Casebook.keep(edit self, id: CaseId, notes: Notebook) {
 // Saved text may have been written by hand or by another version, so notes that don't suit the case
 // are ignored.
 pub fn Casebook.notes(self, id: CaseId, puzzle: Puzzle) -> Notebook {
+  claim never panics
+  claim result.is_playable(puzzle)
+  claim if any entry in @entries { entry.id == id and entry.notes.is_playable(puzzle) } {
+    any entry in @entries { entry.id == id and entry.notes == result }
+  } else {
+    result.marks.is_empty()
+      and every stretch, clue in puzzle.clues { result.visits[stretch] == clue.given }
+  }
+
   for entry in @entries {
     if entry.id == id and entry.notes.suits(puzzle) { return entry.notes }
   }
