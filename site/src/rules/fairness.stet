@@ -6,7 +6,7 @@ import ./dial { Degrees, End, Limit, Lineup, Person, Range, dial_after }
 import ./puzzle { Puzzle }
 
 // Where the dial stands after the first `passed` visits of a stretch.
-spec fn dial_at(ranges: [Range], lineup: [Person], start: Degrees, passed: Size) -> Degrees {
+pub spec fn dial_at(ranges: [Range], lineup: [Person], start: Degrees, passed: Size) -> Degrees {
   require passed <= lineup.size and lineup.all(person => person < ranges.size)
 
   if passed == 0 { return start }

@@ -89,3 +89,22 @@ test "a name takes the place of the last guess, and never of someone who was see
   notes.toggle_visitor(0, Clue { before: 20, after: 20, given, seen }, 0)
   expect notes.visits == [after]
 }
+
+test "a limit that's hemmed in from both sides counts, but one wrong visit keeps the case open" {
+  puzzle = sample_puzzle()
+  var notes = Notebook.blank(puzzle)
+  for person, range in sample_answer.ranges {
+    for relation in [Relation.at_least, :at_most] {
+      notes.write(sample.mark(person, :low, relation, range.low))
+      notes.write(sample.mark(person, :high, relation, range.high))
+    }
+  }
+
+  for (stretch, turn, person) in [(0, 0, 0), (0, 1, 1), (1, 0, 1), (2, 0, 0)] {
+    notes.place(stretch, turn, person)
+  }
+
+  expect not notes.solves(puzzle)
+  notes.place(0, 0, 1)
+  expect notes.solves(puzzle)
+}

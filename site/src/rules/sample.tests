@@ -1,7 +1,8 @@
-// A small case that was worked out by hand, for other tests to share.
+// A small case that was worked out by hand, and players' notes on any case, for other tests to share.
+import random
 import ./clues { Answer, Clue }
-import ./dial { Degrees, End, Limit, Person, Range }
-import ./notebook { Mark, Relation }
+import ./dial { Degrees, End, Limit, Person, Range, all_limits, dial_max, dial_min }
+import ./notebook { Mark, Notebook, Relation }
 import ./puzzle { Puzzle }
 
 pub const sample_clues: List<Clue> = [
@@ -25,4 +26,34 @@ pub fn sample_puzzle() -> Puzzle {
 
 pub fn mark(person: Person, end: End, relation: Relation, degrees: Degrees) -> Mark {
   Mark { limit: Limit { person, end }, relation, degrees }
+}
+
+// The notes of a player who has got some way, by moves that the page offers. Depending on the seed,
+// they may have made a few moves or many, and with or without mistakes.
+pub fn players_notes(puzzle: Puzzle, seed: u32) -> Notebook {
+  var rng = random.new(seed), notes = Notebook.blank(puzzle)
+  limits = all_limits(puzzle.headcount())
+  slips_in_ten = [0, 0, 1, 5][rng.below(4)]
+  for _ in 0..rng.below(100) {
+    is_careful = rng.below(10) >= slips_in_ten
+    if rng.below(2) == 0 {
+      limit = limits[rng.below(limits.size)]
+      truth = puzzle.answer.ranges[limit.person].at(limit.end)
+      relation = Relation.all[rng.below(3)]
+      least = if is_careful and relation != :at_least { truth } else { dial_min }
+      most = if is_careful and relation != :at_most { truth } else { dial_max }
+      notes.toggle(Mark { limit, relation, degrees: rng.between(least, most) })
+      continue
+    }
+
+    stretch = rng.below(puzzle.clues.size)
+    clue = puzzle.clues[stretch]
+    turn = rng.below(clue.given.size)
+    if clue.given[turn] is not none { continue }
+    choices = clue.choices(puzzle.headcount())
+    guess = choices[rng.below(choices.size)]
+    notes.place(stretch, turn, if is_careful { puzzle.answer.lineups[stretch][turn] } else { guess })
+  }
+
+  notes
 }
