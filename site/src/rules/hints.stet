@@ -1,7 +1,7 @@
 // The next thing that a player could work out from their own notes.
-import ./bounds { Bounds }
-import ./dial { Limit, Lineup, Person, all_limits }
-import ./notebook { Mark, Notebook }
+import ./bounds { Bounds, admits_all }
+import ./dial { Limit, Lineup, Person, Range, all_limits }
+import ./notebook { Mark, Notebook, leave_open }
 import ./puzzle { Puzzle }
 import ./solver { Lead }
 
@@ -13,10 +13,66 @@ pub type Hint =
 
 // Mistakes come first, since nothing can be deduced from them. Returns none for a solved case.
 pub fn next_hint(puzzle: Puzzle, notes: Notebook) -> Hint? {
+  claim if notes.is_playable(puzzle) {
+    (result is some(:wrong_mark(_) | :wrong_visit(_, _, _))) == has_mistake(puzzle, notes)
+  }
+
+  claim if notes.is_playable(puzzle) and result is some(hint) {
+    hint.is_true(puzzle, notes) and hint.follows(puzzle, notes)
+  }
+
   mistake(puzzle, notes) else easiest_deduction(puzzle, notes)
 }
 
+spec fn has_mistake(puzzle: Puzzle, notes: Notebook) -> Bool {
+  (any mark in notes.marks { not mark.is_true_of(puzzle.answer.ranges[mark.limit.person]) })
+    or any stretch, lineup in puzzle.answer.lineups {
+      any turn, visitor in notes.visits[stretch] { visitor is not none and visitor != lineup[turn] }
+    }
+}
+
+spec fn Hint.is_true(self, puzzle: Puzzle, notes: Notebook) -> Bool {
+  truth = puzzle.answer
+  match self {
+    :wrong_mark(mark) =>
+      notes.marks.has(mark) and not mark.is_true_of(truth.ranges[mark.limit.person])
+    :wrong_visit(stretch, turn, person) => stretch < truth.lineups.size
+      and turn < truth.lineups[stretch].size
+      and notes.visits[stretch][turn] == person
+      and truth.lineups[stretch][turn] != person
+    :limit(_, mark) =>
+      mark.limit.person < truth.ranges.size and mark.is_true_of(truth.ranges[mark.limit.person])
+    :order(stretch, lineup) => truth.lineups.get(stretch) == lineup
+  }
+}
+
+// A deduction gives nothing away: it holds however its one stretch and the player's marks could be
+// explained.
+spec fn Hint.follows(self, puzzle: Puzzle, notes: Notebook) -> Bool {
+  every ranges: List<Range> {
+    every order: Lineup {
+      if ranges.size == puzzle.headcount()
+          and every person, range in ranges { leave_open(notes.marks, person, range) } {
+        match self {
+          :wrong_mark(_) | :wrong_visit(_, _, _) => true
+          :limit(stretch, mark) => if puzzle.clues[stretch].fits(ranges, order) {
+            mark.is_true_of(ranges[mark.limit.person])
+          }
+          :order(stretch, lineup) => if puzzle.clues[stretch].fits(ranges, order) {
+            order == lineup
+          }
+        }
+      }
+    }
+  }
+}
+
 fn mistake(puzzle: Puzzle, notes: Notebook) -> Hint? {
+  claim if notes.is_playable(puzzle) { (result is not none) == has_mistake(puzzle, notes) }
+  claim if notes.is_playable(puzzle) and result is some(hint) {
+    hint is :wrong_mark(_) | :wrong_visit(_, _, _) and hint.is_true(puzzle, notes)
+  }
+
   for mark in notes.marks {
     truth = puzzle.answer.ranges[mark.limit.person].at(mark.limit.end)
     if not mark.span().has(truth) { return :wrong_mark(mark) }
@@ -35,9 +91,13 @@ fn mistake(puzzle: Puzzle, notes: Notebook) -> Hint? {
 
 // What settles something beats what only narrows it, and then fewer lineups are easier than more.
 fn easiest_deduction(puzzle: Puzzle, notes: Notebook) -> Hint? {
+  claim if result is some(hint) { hint.is_deduced(puzzle, notes) }
+
   known = notes.known(puzzle.headcount())
   var found = List<((Bool, Size), Hint)>()
   for stretch, clue in puzzle.clues {
+    invariant every (_, hint) in found { hint.is_deduced(puzzle, notes) }
+
     lead = Lead(clue, known.size)
     lineups = lead.candidates(known)
     if lineups.size == 1 and notes.visits[stretch].has(none) {
@@ -45,6 +105,8 @@ fn easiest_deduction(puzzle: Puzzle, notes: Notebook) -> Hint? {
     }
 
     for mark in all_limits(known.size).filter_map(limit => new_mark(lead, known, limit)) {
+      invariant every (_, hint) in found { hint.is_deduced(puzzle, notes) }
+
       found.push(((mark.relation != :exactly, lineups.size), :limit(stretch, mark)))
     }
   }
@@ -53,7 +115,19 @@ fn easiest_deduction(puzzle: Puzzle, notes: Notebook) -> Hint? {
   easiest
 }
 
+spec fn Hint.is_deduced(self, puzzle: Puzzle, notes: Notebook) -> Bool {
+  @follows(puzzle, notes) and match self {
+    :wrong_mark(_) | :wrong_visit(_, _, _) => false
+    :limit(stretch, mark) => stretch < puzzle.clues.size and mark.limit.person < puzzle.headcount()
+    :order(stretch, _) => stretch < puzzle.clues.size
+  }
+}
+
 fn new_mark(lead: Lead, known: [Bounds], limit: Limit) -> Mark? {
+  claim if result is some(mark) {
+    mark.limit == limit and lead.keeps(known, limit, mark.span())
+  }
+
   was = known[limit.person].span(limit.end)
   now = lead.narrow(known, limit)
   if now == was { return none }
@@ -73,10 +147,21 @@ pub fn Hint.stretch(self) -> Size? {
 }
 
 pub fn Hint.apply(self, edit notes: Notebook) {
+  claim every puzzle: Puzzle {
+    if (old notes).is_playable(puzzle) and @is_true(puzzle, old notes) { notes.is_playable(puzzle) }
+  }
+
   match self {
     :wrong_mark(mark) => notes.erase(mark)
     :wrong_visit(stretch, turn, _) => notes.place(stretch, turn, none)
     :limit(_, mark) => notes.write(mark)
-    :order(stretch, lineup) => for turn, person in lineup { notes.place(stretch, turn, person) }
+    :order(stretch, lineup) => for turn, person in lineup {
+      invariant notes.changes_only(old notes, stretch)
+      invariant if lineup.all_distinct(visitor => visitor) {
+        every earlier in 0..turn { notes.visits[stretch][earlier] == lineup[earlier] }
+      }
+
+      notes.place(stretch, turn, person)
+    }
   }
 }

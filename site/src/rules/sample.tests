@@ -1,4 +1,5 @@
-// A small case that was worked out by hand, and players' notes on any case, for other tests to share.
+// A small case that was worked out by hand, and players' notes on any case, for other tests to
+// share.
 import random
 import ./clues { Answer, Clue }
 import ./dial { Degrees, End, Limit, Person, Range, all_limits, dial_max, dial_min }
@@ -52,7 +53,11 @@ pub fn players_notes(puzzle: Puzzle, seed: u32) -> Notebook {
     if clue.given[turn] is not none { continue }
     choices = clue.choices(puzzle.headcount())
     guess = choices[rng.below(choices.size)]
-    notes.place(stretch, turn, if is_careful { puzzle.answer.lineups[stretch][turn] } else { guess })
+    notes.place(
+      stretch,
+      turn,
+      if is_careful { puzzle.answer.lineups[stretch][turn] } else { guess },
+    )
   }
 
   notes

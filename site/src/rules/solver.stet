@@ -51,7 +51,7 @@ pub fn Lead.narrow(self, known: [Bounds], limit: Limit) -> Span {
 }
 
 // The span holds every value of the limit that agrees with the clue and with what's known.
-spec fn Lead.keeps(self, known: [Bounds], limit: Limit, span: Span) -> Bool {
+pub spec fn Lead.keeps(self, known: [Bounds], limit: Limit, span: Span) -> Bool {
   every ranges: List<Range> {
     every lineup: Lineup {
       if admits_all(known, ranges) and @is_met_by(ranges, lineup) {
