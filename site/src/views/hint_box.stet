@@ -81,7 +81,15 @@ fn movement(stretch: Size) -> Text {
 
 fn reason(stretch: Size, mark: Mark) -> Text {
   if game.notes.visits[stretch] is [some(person)] {
-    return "Only {game.name(person)} passed, so {game.mark_text(mark)}."
+    // Someone who leaves the dial alone only shows that they can bear it, which settles no limit.
+    clue = game.puzzle.clues[stretch]
+    so = if clue.before == clue.after and mark.relation == :exactly {
+      "so with your notes,"
+    } else {
+      "so"
+    }
+
+    return "Only {game.name(person)} passed, {so} {game.mark_text(mark)}."
   }
 
   "With your notes, no order of visits does that unless {game.mark_text(mark)}."
