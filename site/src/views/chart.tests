@@ -1,0 +1,50 @@
+// These play Heated case 1. A degree is 10 high, with 28° at y = 14, so 20° is at 94.
+import test_tabs { css, open_tab, role }
+
+with test_tabs
+
+// An arrowhead has its tip on the new setting, and its base on the side that the dial came from.
+test "an arrow points down for a turn down, and up for a turn up" {
+  tab = open_tab("/?case=heated-1")
+  tab.click("Finn’s highest is exactly 24°")
+  expect tab.attribute(css("#day-0 .pull"), "d") == "M0 24V54"
+  expect tab.attribute(css("#day-0 .arrow"), "d") == "M0 54l-5.5 -7h11z"
+  tab.click("Gus’s lowest is exactly 17°")
+  expect tab.attribute(css("#day-3 .pull"), "d") == "M0 134V124"
+  expect tab.attribute(css("#day-3 .arrow"), "d") == "M0 124l-5.5 7h11z"
+}
+
+test "a day with three stretches is drawn from its own clues and notes" {
+  tab = open_tab("/?case=heated-1")
+  tab.click("Gus’s lowest is exactly 17°")
+  tab.click("Finn’s lowest is exactly 20°")
+  tab.click("Thursday lunchtime, 1st visit")
+  tab.click(role(:option, "Gus"))
+  tab.click("Finn, seen on Thursday lunchtime")
+
+  // Thursday has 1, 2 and 2 visits, so its width is cut into eight shares of 43.5.
+  for (degrees, place) in [
+    ("16°", "36 134"), ("17°", "123 124"), ("20°", "253 94"), ("23°", "384 64"),
+  ] {
+    expect tab.attribute(css("#day-3 .reading", text: degrees), "transform") == "translate({place})"
+  }
+
+  // At lunchtime Gus leaves the dial at 17°, which earns no arrow, and Finn turns it up to 20°.
+  expect tab.count(css(`#day-3 .dial[d="M123 124H166M166 124H209M209 94H253"]`)) == 1
+  expect tab.attribute(css("#day-3 .chart .person-3"), "transform") == "translate(209 0)"
+  expect tab.attribute(css("#day-3 .person-3 .pull"), "d") == "M0 124V94"
+  expect tab.count(css("#day-3 .arrow")) == 2
+
+  // The afternoon is still open.
+  expect tab.attribute(css("#day-3 .mystery"), "d") == "M253 94L384 64"
+  expect tab.count(css("#day-3 .vacancy")) == 2
+}
+
+test "a miss is measured from the nearest setting that the notes allow" {
+  tab = open_tab("/?case=heated-1")
+  tab.click("At most")
+  tab.click("Finn’s highest is at most 21°")
+
+  // Finn would leave the dial anywhere from 16° to 21°, and Monday's lunchtime reading is 24°.
+  expect tab.attribute(css("#day-0 .miss"), "d") == "M214 84h20V54"
+}
