@@ -1,9 +1,16 @@
 // How the page puts a case into words.
 import ./rules/bounds { Span, whole_dial }
-import ./rules/level { Level }
+import ./rules/level { Level, days_in_week }
 
 pub const day_names: List<Text> = ["Monday", "Tuesday", "Wednesday", "Thursday", "Friday"]
 pub const ordinals: List<Text> = ["1st", "2nd", "3rd"]
+
+// Every day and every visit has a name, and no two stretches of a day share one.
+claim day_names.size == days_in_week
+
+claim every level: Level {
+  level.crowd <= ordinals.size and 2 <= level.stretches_a_day <= 3
+}
 
 pub fn time_of_day(level: Level, stretch: Size) -> Text {
   place = stretch % level.stretches_a_day

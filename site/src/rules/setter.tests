@@ -7,6 +7,15 @@ test "a case has the size that its level promises" {
   expect 1 <= puzzle.clues.sum(clue => clue.unseen()) <= level.unseen
 }
 
+test "any case number gives a case that fits its level" (id: CaseId) {
+  set_time_limit(120s)
+  puzzle = set_case(id)
+  expect puzzle.headcount() == id.level.headcount
+  expect puzzle.clues.size == 5 * id.level.stretches_a_day
+  expect puzzle.clues.all(clue => 1 <= clue.given.size <= id.level.crowd)
+  expect puzzle.clues.sum(clue => clue.unseen()) <= id.level.unseen
+}
+
 test "within a day, each stretch starts from the last reading" {
   level = each(Level.all)
   clues = set_case(CaseId { level, number: each(1..=5) }).clues

@@ -23,6 +23,10 @@ pub data Charge { key person: Person, turns: Size, degrees: Int }
 
 // Whoever turned the dial farthest comes first.
 pub fn charges(puzzle: Puzzle) -> List<Charge> {
+  claim every place, charge in result {
+    result[..place].all(above => above.degrees >= charge.degrees)
+  }
+
   week = visits(puzzle)
   everyone = List.filled_by(puzzle.headcount(), person => {
     turns = week.filter(visit => visit.person == person and visit.left != visit.found)
@@ -38,5 +42,13 @@ pub fn charges(puzzle: Puzzle) -> List<Charge> {
 
 // Those who tie for turning it farthest share the blame.
 pub fn culprits(ranked: [Charge]) -> List<Person> {
+  claim if ranked.all(charge => charge.degrees <= ranked[0].degrees) {
+    every person: Person {
+      result.has(person) == any charge in ranked {
+        charge.person == person and ranked.all(other => other.degrees <= charge.degrees)
+      }
+    }
+  }
+
   ranked.filter(charge => charge.degrees == ranked[0].degrees).map(charge => charge.person)
 }
