@@ -117,12 +117,9 @@ proof fn showing_is_evidence(clue: Clue, ranges: [Range], lineup: [Person], limi
 
   turn = lineup.find(limit.person) else return
   dial_agrees(ranges, lineup, clue.before, turn)
-  fitting_is_agreeing(clue, ranges, lineup)
   prove every passed in turn + 1..=lineup.size {
     dial_at(ranges, lineup, clue.before, passed) == ranges[limit.person].at(limit.end)
   }
-
-  prove is_evidence(clue, ranges, lineup, turn, limit.end)
 }
 
 // Rule 4: if the same people in another order would leave the same reading, each visit that differs

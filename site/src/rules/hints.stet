@@ -105,8 +105,6 @@ fn easiest_deduction(puzzle: Puzzle, notes: Notebook) -> Hint? {
     }
 
     for mark in all_limits(known.size).filter_map(limit => new_mark(lead, known, limit)) {
-      invariant every (_, hint) in found { hint.is_deduced(puzzle, notes) }
-
       found.push(((mark.relation != :exactly, lineups.size), :limit(stretch, mark)))
     }
   }

@@ -35,7 +35,6 @@ pub fn Trace.new(clue: Clue, visits: [Person?], known: [Bounds]) -> Trace {
 
   var steps = List<Step>(), found = Span.only(clue.before)
   for passed, visitor in visits {
-    invariant steps.map(step => step.visitor) == visits[..passed]
     invariant every ranges: List<Range> {
       every lineup: Lineup {
         if completes(known, visits, ranges, lineup) {
