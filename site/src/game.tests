@@ -70,3 +70,17 @@ test "the game can still be played when the browser can't save it" {
   tab.click("Eva’s lowest is exactly 25°")
   expect tab.texts(css(".chosen")) == ["20", "25"]
 }
+
+test "the arrows step through the cases, and a level reopens the one last played there" {
+  tab = open_tab("/?case=warm-5")
+  tab.click("Previous case")
+  expect tab.address() == "/?case=warm-4"
+  tab.visit("/?case=mild-2")
+  tab.click("Next case")
+  expect tab.address() == "/?case=mild-3"
+  tab.click("Ada’s lowest is exactly 20°")
+  tab.click("Warm")
+  expect tab.address() == "/?case=warm-1"
+  tab.click("Mild")
+  expect tab.address() == "/?case=mild-3" and tab.texts(css(".chosen")) == ["20"]
+}

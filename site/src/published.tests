@@ -123,6 +123,13 @@ test "the first twenty cases of each level, and a few late ones, stay as they we
   expect fingerprint(level) == published
 }
 
+// Few cases reach their level's limit on unseen visits, so the fingerprints can miss a small
+// change.
+test "the levels keep their sizes" {
+  expect Level.all.map(level => (level.headcount, level.stretches_a_day, level.crowd, level.unseen))
+    == [(3, 2, 2, 3), (4, 2, 3, 5), (5, 3, 3, 9), (6, 3, 3, 15)]
+}
+
 test "a link keeps its spelling" {
   expect Level.all.map(level => CaseId { level, number: 12 }.code())
     == ["mild-12", "warm-12", "heated-12", "boiling-12"]

@@ -68,12 +68,46 @@ test "a large case can be left for a small solved one late in its replay" {
   nearly_solve(tab)
   tab.click("Finn’s highest is exactly 22°")
   tab.click("Boiling")
-  while not tab.is_visible("Case closed") {
-    for button in ["Hint", "Tell me", "Put it in my notes"] { tab.click(button) }
-  }
-
+  solve_by_hints(tab)
   tab.click("Replay the week")
   wait(35s)
   tab.click("Mild")
   expect tab.is_visible("Everyone did. But mostly Eva.") and tab.is_visible("Replay the week")
+}
+
+fn solve_by_hints(tab: BrowserTab) {
+  while not tab.is_visible("Case closed") {
+    for button in ["Hint", "Tell me", "Put it in my notes"] { tab.click(button) }
+  }
+}
+
+test "a tie names both culprits, and each bar is as long as its charge" {
+  tab = open_tab("/?case=mild-38")
+  solve_by_hints(tab)
+
+  // Ada's turns are 1, 1, 4, 4 and 2. Ben's are 2, 1, 4, 4 and 1, and Dev's are 3, 2, 1 and 4.
+  expect tab.is_visible("Everyone did. But mostly Ada and Ben.")
+  expect tab.texts(css(".charges li"))
+    == ["Ada 12° in 5 turns", "Ben 12° in 5 turns", "Dev 10° in 4 turns"]
+  for person, width in ["100%", "100%", "83%"] {
+    expect tab.count(css(".charges .person-{person} .bar[style*=' {width}']")) == 1
+  }
+}
+
+test "the replay of a day with three stretches says when each visit was, and what came of it" {
+  set_time_limit(120s)
+  tab = open_tab("/?case=heated-1")
+  solve_by_hints(tab)
+  tab.click("Replay the week")
+  wait(100ms)
+  for scene in [
+    ["Monday morning", "Eva wilts, and turns it down to 27°."],
+    ["Monday lunchtime", "Finn wilts, and turns it down to 24°."],
+    ["Monday afternoon", "Ada wilts, and turns it down to 23°."],
+    ["Monday afternoon", "Eva shivers, and turns it up to 26°."],
+    ["Tuesday morning", "Ada is content, and walks on."],
+  ] {
+    expect tab.texts(css(".passer p > *")) == [scene[0], scene[1]]
+    wait(1500ms)
+  }
 }

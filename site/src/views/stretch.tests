@@ -47,6 +47,17 @@ test "a stretch says whether the notes explain its reading" {
   expect tab.texts(css(".objection"))
     == ["By your notes this morning ends at 20°, but the reading is 22°."]
   expect tab.count(css("#stretch-0.clashes")) == 1 and tab.count(css(".fits")) == 0
+  expect tab.texts(css("#progress")) == ["0 of 10 readings explained"]
   tab.click("Ada’s lowest is exactly 22°")
   expect tab.count(css("#stretch-0.fits")) == 1 and tab.count(css(".clashes")) == 0
+}
+
+test "Not sure empties just its own visit, and lets that name up" {
+  tab = open_tab("/")
+  tab.click("Finn, seen on Monday afternoon")
+  tab.click("Eva, seen on Monday afternoon")
+  tab.click("Monday afternoon, 2nd visit")
+  tab.click(role(:option, "Not sure"))
+  expect tab.texts(css("#stretch-1 .name")) == ["Finn", "2nd"]
+  expect tab.texts(css(`.sightings [aria-pressed="true"]`)) == ["Finn"]
 }
