@@ -14,7 +14,7 @@ It's written in Stet, whose pages are experimental.
 - Press the names under a chart in the order that they came, or press a visit to pick someone.
 - Each day's chart draws the dial's path from your notes, and says where they miss a reading.
 - **Hint** finds a mistake if there is one, or else the next thing that follows from your notes. No case needs a guess.
-- There are four levels, with three to six suspects. The address names the case, so you can send it to a friend. The browser keeps your notes on the last 200 cases that you played.
+- There are four levels, with three to six suspects. The address names the case, and always the same one, so you can send it to a friend. The browser keeps your notes on the last 200 cases that you played. Saved notes that no player could have written are ignored.
 
 ## The rules
 
@@ -28,21 +28,35 @@ The brief leaves these open, so they're this page's own choices. The dial runs f
 
 ## What's proved, and what's only tested
 
-The rules are in site/src/rules, which has no vars or views. Rule 2 is kept by the types.
+The rules are in site/src/rules, which has no vars or views. Rule 2 is kept by the types. A proof is about calls that return, and says nothing of what the page draws.
 
 **Proved**
 
 - Rule 1, for every range and setting of the dial (dial.stet).
-- Every case keeps rules 3, 4 and 5, and its readings and witnesses tell the truth (puzzle.stet). The setter makes up weeks at random, and each is checked as it's made. What's proved is that a week that passes the check keeps those rules. The claims share the check's definitions of evidence, of agreeing with the witnesses and of giving a visit, and those definitions are only tested.
+- Every case keeps rules 3, 4 and 5, and its readings and witnesses tell the truth. The setter makes up weeks at random, and each is checked as it's made. What's proved is that a week that passes the check keeps those rules (puzzle.stet). fairness.stet states them a second time, without the check's definitions, so a slip in one of those fails a proof.
+- The same check makes sure that each count of unseen visitors is right, and that each real visitor is given or can be chosen (puzzle.stet).
 - The solver never rules out a limit or an order that fits the clues (bounds.stet, solver.stet).
-- Marking one person's limit leaves the visits, and the marks on everyone else, in place.
+- Notes stay *playable*: the marks could all be true, the given visits are untouched, the other visits hold only people who are on offer, and nobody is twice in a stretch. Blank notes are playable, and so are they after any mark on a suspect, any choice from a visit's menu, any press of a name, and any hint (notebook.stet, hints.stet).
+- Marking one person's limit leaves the visits, and the marks on everyone else, in place. Pressing a name puts that person in or takes them out. It only displaces a guess, and only when no visit is empty.
+- A case counts as solved just when every visit is right, and the marks leave each person only their real range (notebook.stet).
+- A hint points out a mistake just when the notes have one, and it's a real one. Any other hint is true, and follows from the player's marks and the one stretch that it names (hints.stet). That's what a hint means. Its words are only tested.
+- However the notes are finished, the dial stays inside the path worked out for the chart, a reading called explained is met, and one called missed is missed (trace.stet).
+- Playable notes that are put in the casebook come back unchanged. No other case's notes change, and only those played longest ago are dropped, once there are 200. Whatever the casebook holds, a case opens with playable notes (casebook.stet).
+- A case's code, such as `warm-12`, reads back as the same level and number (level.stet).
+- The ending ranks people by their totals, and blames just those who tie for the top (story.stet).
+
+**Checked as the page runs**
+
+- Each save checks that the notes are playable. So if a view ever made a move that the proofs don't cover, that move would fail, and the earlier notes would stay.
 
 **Only tested**
 
-- That the setter soon finds a week that passes, of the size that its level promises.
-- That hints are true, and lead all the way to the answer.
-- The charts, the verdict on each reading, noticing that a case is solved, and the totals at the end.
-- Saving, undo, addresses, and all else that the page draws or does.
+- That the setter soon finds a week that passes, of the size that its level promises, and gives no more visits than it should.
+- That a link goes on meaning the same case. site/src/published.tests pins 23 cases of each level, with their suspects' names, and one saved casebook.
+- That there's always a next hint, and that hints lead all the way to the answer, from blank, half-finished or mistaken notes.
+- That a reading gets a verdict whenever the notes settle it.
+- The replay and the totals at the end.
+- The words of hints, the charts, the browser's storage, undo, and all else that the page draws or does.
 
 ## Stet's parts
 
