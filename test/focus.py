@@ -1,8 +1,8 @@
 #!/usr/bin/env python3
 """Checks that someone with only a keyboard can see where the focus is.
 
-A page test can't read pixels, so this drives Chromium itself. It takes a picture of a control with
-the focus and without it, and counts the pixels that changed enough to see.
+A page test can't read pixels, so this drives Chromium itself. It takes a picture of each control
+with the focus and without it, and counts the pixels that changed enough to see.
 """
 import functools
 import http.server
@@ -81,8 +81,12 @@ class Browser:
 
     def open(self, url):
         self.call("Page.navigate", url=url)
-        while not self.run("document.querySelector('.suspect') != null"):
+        while not self.run(f"location == '{url}' && document.querySelector('.suspect') != null"):
             pass
+
+    def click(self, selector):
+        self.run(f"document.querySelector('{selector}').click()")
+        self.settle()
 
     def press_tab(self):
         for kind in ["keyDown", "keyUp"]:
@@ -102,7 +106,10 @@ def focused_name(browser):
 
 
 def shows_focus(browser):
-    """Whether the focus changes at least as many pixels as would go halfway round its control."""
+    """Whether the focus changes as many pixels as lie along its control's two shorter sides.
+
+    The longer sides don't count, since a slider's ring goes round just its thumb.
+    """
     box = browser.run("""{
       window.control = document.activeElement;
       control.scrollIntoView({ block: "center", behavior: "instant" });
@@ -114,14 +121,44 @@ def shows_focus(browser):
     blurred = browser.picture(box)
     browser.run("control.focus()")
     changes = browser.run(f"({COUNT_CHANGES})({json.dumps([focused, blurred])}, {LEAST_CONTRAST})")
-    return changes >= box["width"] + box["height"]
+    return changes >= 2 * min(box["width"], box["height"])
+
+
+def unmarked_stops(browser, expected):
+    """Presses Tab all the way round, and names the controls that don't show the focus."""
+    names, unmarked = [], []
+    browser.run("window.passed = new Set(); document.activeElement.blur()")
+    while True:
+        browser.press_tab()
+        if browser.run("document.activeElement == document.body"):
+            continue
+        if browser.run("passed.has(document.activeElement) || !passed.add(document.activeElement)"):
+            break
+        names.append(focused_name(browser))
+        if not shows_focus(browser):
+            unmarked.append(names[-1])
+    assert set(expected) <= set(names), f"Tab only reached {names}"
+    return unmarked
 
 
 def check(browser, url):
-    browser.open(f"{url}/?case=mild-1")
-    while focused_name(browser) != "Monday afternoon, 1st visit":
-        browser.press_tab()
-    assert shows_focus(browser), "a visit doesn't show the focus"
+    unmarked = {}
+    for number, scheme in enumerate(["light", "dark"], start=1):
+        browser.call("Emulation.setEmulatedMedia",
+                     features=[{"name": "prefers-color-scheme", "value": scheme}])
+        browser.open(f"{url}/?case=mild-{number}")
+        unmarked[f"a blank case, {scheme}"] = unmarked_stops(
+            browser, ["Monday afternoon, 1st visit", "Hint"])
+        while browser.run("document.querySelector('#finale') == null"):
+            browser.click(".hint-box button")
+        unmarked[f"a solved case, {scheme}"] = unmarked_stops(browser, ["Undo", "Replay the week"])
+        browser.click(".masthead button")
+        unmarked[f"the help, {scheme}"] = unmarked_stops(browser, ["To the case"])
+
+    for screen, names in unmarked.items():
+        if names:
+            print(f"In {screen}, the focus can't be seen on: {'; '.join(names)}")
+    assert not any(unmarked.values())
 
 
 class Site(http.server.SimpleHTTPRequestHandler):
