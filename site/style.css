@@ -26,6 +26,9 @@ h2, h3 { font-family: var(--font-heading); }
   box-shadow: 0 1px 2px #3a2a1022, 0 4px 14px #3a2a1010;
 }
 
+/* The usual focus ring is too close to the wall's own color. */
+.on-wall { --ring: var(--brass); }
+
 .person-0 { --person: light-dark(#c9510c, #f58b4c); }
 .person-1 { --person: light-dark(#0b7f78, #3cc4b9); }
 .person-2 { --person: light-dark(#7c4bc4, #b493f0); }

@@ -61,7 +61,7 @@ view Replay() {
     @playing = none
   }
 
-  <div class="replay">
+  <div class="replay on-wall">
     <Thermostat degrees={@visit?.left else @week[0].found}/>
     <div class="scene">
       if @visit is some(visit) {

@@ -35,7 +35,7 @@ view Example() {
   var found: Degrees = 17
   live left = example.adjust(@found)
 
-  <div class="example person-5">
+  <div class="example on-wall person-5">
     <div class="passing">
       <Thermostat degrees={@found}/> "→" <Face coworker={:gus}/> "→" <Thermostat degrees={@left}/>
     </div>

@@ -4,7 +4,7 @@ import ./thermostat { Thermostat }
 pub view Masthead() {
   var shows_help = false
 
-  <header class="masthead">
+  <header class="masthead on-wall">
     <div>
       <Thermostat degrees={26}/>
       <hgroup>

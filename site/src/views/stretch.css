@@ -40,6 +40,9 @@ h4 {
 
 .slot::after { content: none; }
 
+/* The look shows a select's focus on its border, which a slot doesn't have. */
+.slot:focus-visible { outline: 2px solid var(--ring); outline-offset: 2px; }
+
 .name { color: var(--person); font-size: 0.72rem; font-weight: 700; line-height: 1.4; }
 .vacant .name { color: var(--muted-foreground); font-weight: 400; }
 
