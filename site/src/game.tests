@@ -63,6 +63,17 @@ test "saved notes that don't suit the case are ignored" {
   expect tab.count(css(".chosen")) == 0 and tab.count(css(".stretch")) == 10
 }
 
+test "one case's unreadable notes don't cost the others theirs" {
+  tab = open_tab("/")
+  tab.click("Ada’s lowest is exactly 20°")
+  tab.click("Warm")
+  tab.click("Ben’s highest is exactly 25°")
+  saved = tab.stored(:local, "casebook") else panic("nothing was saved")
+  tab.store(:local, "casebook", saved.replace(`"degrees":20`, `"degrees":29`))
+  tab.reload()
+  expect tab.texts(css(".chosen")) == ["25"]
+}
+
 test "the game can still be played when the browser can't save it" {
   tab = open_tab("/")
   tab.set_storage_full(true)
