@@ -1,4 +1,5 @@
-import test_tabs { css, open_tab }
+import json
+import test_tabs { css, open_blank_tab, open_tab }
 
 with test_tabs
 
@@ -71,6 +72,47 @@ test "one case's unreadable notes don't cost the others theirs" {
   saved = tab.stored(:local, "casebook") else panic("nothing was saved")
   tab.store(:local, "casebook", saved.replace(`"degrees":20`, `"degrees":29`))
   tab.reload()
+  expect tab.texts(css(".chosen")) == ["25"]
+}
+
+// Notes on Warm 1, and then on Mild 1, with a mark each.
+const sound_entries: List<Text> = [
+  `{"id":{"level":"warm","number":1},"notes":{"marks":[{"limit":{"person":1,"end":"high"},"relation":"exactly","degrees":25}],"visits":[[null],[null],[null,null,null],[null,null],[null,null],[null,null],[null],[0],[null,null,null],[null,null,null]]}}`,
+  `{"id":{"level":"mild","number":1},"notes":{"marks":[{"limit":{"person":0,"end":"low"},"relation":"exactly","degrees":20}],"visits":[[0],[null,null],[1],[null,null],[null,null],[null,null],[2],[null,null],[null,null],[null,null]]}}`,
+]
+
+type EntryPart = whole | level | number | person | end | relation | degrees | visitor
+type EntryPlace = Int where 0 <= it <= 2
+
+// An entry for another case, with any JSON in place of one part.
+fn damaged_entry(part: EntryPart, junk: Str) -> Text {
+  entry = sound_entries[0].replace(`"number":1`, `"number":2`)
+  match part {
+    :whole => junk
+    :level => entry.replace(`"warm"`, junk)
+    :number => entry.replace(`"number":2`, `"number":` + junk)
+    :person => entry.replace(`"person":1`, `"person":` + junk)
+    :end => entry.replace(`"high"`, junk)
+    :relation => entry.replace(`"exactly"`, junk)
+    :degrees => entry.replace("25", junk)
+    :visitor => entry.replace("[0]", "[{junk}]")
+  }
+}
+
+test "whatever else the casebook holds, sound notes are read, and outlast the next save" (
+  part: EntryPart,
+  place: EntryPlace,
+  junk: json.Sample,
+) {
+  set_time_limit(120s)
+  var entries = copy sound_entries
+  entries.insert(place, damaged_entry(part, json.encode(junk.tree())))
+  tab = open_blank_tab()
+  tab.store(:local, "casebook", `{"entries":[` + entries.join(",") + "]}")
+  tab.visit("/?case=mild-1")
+  tab.click("Eva’s lowest is exactly 21°")
+  expect tab.texts(css(".chosen")) == ["20", "21"]
+  tab.visit("/?case=warm-1")
   expect tab.texts(css(".chosen")) == ["25"]
 }
 
