@@ -12,7 +12,13 @@ import ./rules/setter { set_case }
 import ./rules/trace { Trace }
 
 var history = History<Notebook>.new()
-live casebook = storage.slot("casebook", Casebook {}, on.outside_change: @history.clear())
+
+live casebook = storage.slot(
+  "casebook",
+  Casebook {},
+  from_text: Casebook.parse,
+  on.outside_change: @history.clear(),
+)
 
 // This is read once, so that playing in another tab doesn't change the case in this one.
 var resumed = @casebook.value.latest()

@@ -10,7 +10,20 @@ const max_entries = 200
 pub data Entry is Json { id: CaseId, notes: Notebook }
 
 // The case that was played last is at the end.
-pub data Casebook is Json { entries: List<Entry> = [] }
+pub data Casebook { entries: List<Entry> = [] }
+
+pub Casebook is Json { is_saved = true }
+
+// Returns none if the text isn't a casebook at all.
+pub fn Casebook.parse(text: Str) -> Casebook? { json.try_decode<Casebook>(text) else salvage(text) }
+
+data UnreadCasebook is Json { entries: List<json.RawJson> }
+
+// Reads each entry by itself, so that one that can't be read costs no other case its notes.
+fn salvage(text: Str) -> Casebook? {
+  unread = try json.try_decode<UnreadCasebook>(text)
+  Casebook { entries: unread.entries.filter_map(entry => json.try_decode<Entry>(entry.text())) }
+}
 
 pub fn Casebook.keep(edit self, id: CaseId, notes: Notebook) {
   claim @entries.last() == Entry { id, notes }
