@@ -1,5 +1,6 @@
 // Several tabs share one casebook.
-import test_tabs { css, open_tab }
+import random { Rng }
+import test_tabs { BrowserTab, css, open_tab }
 
 with test_tabs
 
@@ -12,4 +13,61 @@ test "starting over can still be undone after a move on another case in another 
   expect tab.is_enabled("Undo")
   tab.click("Undo")
   expect tab.texts(css(".chosen")) == ["20"] and other.texts(css(".chosen")) == ["25"]
+}
+
+// The case that a tab has open, and what its marks say.
+fn shown(tab: BrowserTab) -> Text { "{tab.address()} {tab.texts(css(".range")).join(", ")}" }
+
+fn press_a_degree(tab: BrowserTab, edit rng: Rng) {
+  tab.click(css("#degree-0-low-{rng.between(18, 21)}"))
+}
+
+// Goes from Mild 1 to Mild 2, or back.
+fn switch_case(tab: BrowserTab) {
+  tab.click(if tab.is_enabled("Previous case") { "Previous case" } else { "Next case" })
+}
+
+// What one tab's own moves have shown, oldest first. `at` is the last that hasn't been undone.
+data Steps { shown: List<Text>, at: Size = 0 }
+
+test "a tab can undo and redo its moves just while its notes are as it left them" {
+  set_time_limit(120s)
+  var rng = random.new(each(1..=8))
+  tabs = [open_tab("/?case=mild-1"), open_tab("/?case=mild-2")]
+  var all_steps = tabs.map(tab => Steps { shown: [shown(tab)] })
+  for _ in 0..40 {
+    player = rng.below(2)
+    tab = tabs[player]
+    edit steps = all_steps[player]
+    before = shown(tab)
+    is_as_left = before == steps.shown[steps.at]
+    expect tab.is_enabled("Undo") == (is_as_left and steps.at > 0)
+    expect tab.is_enabled("Redo") == (is_as_left and steps.at < steps.shown.size - 1)
+
+    match rng.below(8) {
+      0 => switch_case(tab)
+      1..=2 if tab.is_enabled("Undo") => {
+        tab.click("Undo")
+        steps.at -= 1
+        expect shown(tab) == steps.shown[steps.at]
+      }
+      3..=4 if tab.is_enabled("Redo") => {
+        tab.click("Redo")
+        steps.at += 1
+        expect shown(tab) == steps.shown[steps.at]
+      }
+      else => {
+        if rng.below(4) == 0 and tab.is_enabled("Start over") {
+          tab.click("Start over")
+        } else {
+          press_a_degree(tab, edit rng)
+        }
+
+        if not is_as_left { steps = Steps { shown: [before] } }
+        steps.shown.truncate(steps.at + 1)
+        steps.shown.push(shown(tab))
+        steps.at += 1
+      }
+    }
+  }
 }
