@@ -3,7 +3,7 @@ import router
 import storage
 import extra/undo { History }
 import ./cast { cast_of }
-import ./rules/casebook { Casebook }
+import ./rules/casebook { Casebook, Entry }
 import ./rules/dial { Limit, Person }
 import ./rules/hints { next_hint }
 import ./rules/level { CaseId, Level }
@@ -11,14 +11,7 @@ import ./rules/notebook { Mark, Notebook }
 import ./rules/setter { set_case }
 import ./rules/trace { Trace }
 
-var history = History<Notebook>.new()
-
-live casebook = storage.slot(
-  "casebook",
-  Casebook {},
-  from_text: Casebook.parse,
-  on.outside_change: @history.clear(),
-)
+live casebook = storage.slot("casebook", Casebook {}, from_text: Casebook.parse)
 
 // This is read once, so that playing in another tab doesn't change the case in this one.
 var resumed = @casebook.value.latest()
@@ -36,18 +29,20 @@ pub live traces = List.filled_by(@puzzle.clues.size, stretch => {
 
 pub live is_solved = @notes.solves(@puzzle)
 pub live is_blank = @notes == Notebook.blank(@puzzle)
-pub live can_undo = @history.can_undo()
-pub live can_redo = @history.can_redo()
+
+live open_entry = Entry { id: @id, notes: @notes }
+
+// The steps lead to the entry that this tab saved last. On any other, they'd overwrite another
+// case's notes, or another tab's work.
+var history = History<Notebook>.new()
+var last_saved: Entry? = none
+live is_as_left = @last_saved == @open_entry
+pub live can_undo = @is_as_left and @history.can_undo()
+pub live can_redo = @is_as_left and @history.can_redo()
 
 // The case for which a hint has been asked since the last move.
 var hinted_case: CaseId? = none
 pub live hint = if @hinted_case == @id { next_hint(@puzzle, @notes) } else { none }
-
-task forget_other_cases_steps {
-  restart on @id
-
-  @history.clear()
-}
 
 // The address always names the case, so that it can be sent to a friend.
 task name_case_in_address {
@@ -99,18 +94,19 @@ pub fn start_over() {
 
 pub fn undo() {
   var draft = copy @notes
-  if @history.undo(edit draft) { save(draft) }
+  if @can_undo and @history.undo(edit draft) { save(draft) }
 }
 
 pub fn redo() {
   var draft = copy @notes
-  if @history.redo(edit draft) { save(draft) }
+  if @can_redo and @history.redo(edit draft) { save(draft) }
 }
 
 fn change(make_change: fn(edit Notebook)) {
   var draft = copy @notes
   make_change(edit draft)
   if draft == @notes { return }
+  if not @is_as_left { @history.clear() }
   @history.record(@notes)
   save(draft)
   if @is_solved { Window.focus("finale") }
@@ -120,6 +116,7 @@ fn save(draft: Notebook) {
   // Such notes would read back as blank, so a bug in a view could wipe out the player's work.
   if not draft.suits(@puzzle) { panic("a move left notes that don't suit the case") }
   @hinted_case = none
+  @last_saved = Entry { id: @id, notes: draft }
   case = @id
   @casebook.change(it => it.keep(case, draft))
 }

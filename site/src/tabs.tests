@@ -43,6 +43,10 @@ test "a tab can undo and redo its moves just while its notes are as it left them
     is_as_left = before == steps.shown[steps.at]
     expect tab.is_enabled("Undo") == (is_as_left and steps.at > 0)
     expect tab.is_enabled("Redo") == (is_as_left and steps.at < steps.shown.size - 1)
+    if not is_as_left {
+      tab.press(["ctrl+z", "ctrl+shift+z"][rng.below(2)])
+      expect shown(tab) == before
+    }
 
     match rng.below(8) {
       0 => switch_case(tab)
