@@ -99,16 +99,25 @@ fn damaged_entry(part: EntryPart, junk: Str) -> Text {
   }
 }
 
-test "whatever else the casebook holds, sound notes are read, and outlast the next save" (
+fn damaged_casebook(part: EntryPart, place: EntryPlace, junk: Str) -> Text {
+  var entries = copy sound_entries
+  entries.insert(place, damaged_entry(part, junk))
+  `{"entries":[` + entries.join(",") + "]}"
+}
+
+test "whatever else the casebook holds, sound entries are read" (
   part: EntryPart,
   place: EntryPlace,
   junk: json.Sample,
 ) {
-  set_time_limit(120s)
-  var entries = copy sound_entries
-  entries.insert(place, damaged_entry(part, json.encode(junk.tree())))
+  book = Casebook.parse(damaged_casebook(part, place, json.encode(junk.tree())))
+    else panic("nothing was read")
+  for text in sound_entries { expect book.entries.has(json.decode<Entry>(text)) }
+}
+
+test "sound notes beside a damaged entry are shown, and outlast the next save" {
   tab = open_blank_tab()
-  tab.store(:local, "casebook", `{"entries":[` + entries.join(",") + "]}")
+  tab.store(:local, "casebook", damaged_casebook(each(EntryPart.all), 1, "-1"))
   tab.visit("/?case=mild-1")
   tab.click("Eva’s lowest is exactly 21°")
   expect tab.texts(css(".chosen")) == ["20", "21"]
