@@ -75,3 +75,13 @@ test "a tab can undo and redo its moves just while its notes are as it left them
     }
   }
 }
+
+test "a hint that was spelled out doesn't give away the next when another tab takes it" {
+  tab = open_tab("/?case=mild-1")
+  other = open_tab("/?case=mild-1")
+  tab.click("Hint")
+  tab.click("Tell me")
+  expect tab.has_text(css("#hint"), "Ada’s lowest is exactly 22°")
+  other.click("Ada’s lowest is exactly 22°")
+  expect tab.texts(css("#hint")).is_empty()
+}
