@@ -85,3 +85,30 @@ test "a hint that was spelled out doesn't give away the next when another tab ta
   other.click("Ada’s lowest is exactly 22°")
   expect tab.texts(css("#hint")).is_empty()
 }
+
+test "a tab only ever shows the hint that it last asked for" {
+  set_time_limit(120s)
+  var rng = random.new(each(1..=4))
+  tabs = [open_tab("/?case=mild-1"), open_tab("/?case=mild-1")]
+
+  // For each tab, this has the parts of that hint that it has been told.
+  var told: List<List<Text>> = [[], []]
+  for _ in 0..30 {
+    player = rng.below(2)
+    tab = tabs[player]
+    match rng.below(8) {
+      0 => switch_case(tab)
+      1 => tab.press("ctrl+z")
+      2..=3 => press_a_degree(tab, edit rng)
+      else => {
+        if tab.count(css("#hint")) == 0 { told[player].clear() }
+        tab.click(css(".hint-box button"))
+        told[player].append(tab.texts(css("#hint")))
+      }
+    }
+
+    for each_player, each_tab in tabs {
+      expect each_tab.texts(css("#hint")).all(words => told[each_player].has(words))
+    }
+  }
+}
