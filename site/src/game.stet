@@ -40,9 +40,9 @@ live is_as_left = @last_saved == @open_entry
 pub live can_undo = @is_as_left and @history.can_undo()
 pub live can_redo = @is_as_left and @history.can_redo()
 
-// The case for which a hint has been asked since the last move.
-var hinted_case: CaseId? = none
-pub live hint = if @hinted_case == @id { next_hint(@puzzle, @notes) } else { none }
+// The case and the notes for which a hint has been asked since the last move.
+var hinted: Entry? = none
+pub live hint = if @hinted == @open_entry { next_hint(@puzzle, @notes) } else { none }
 
 // The address always names the case, so that it can be sent to a friend.
 task name_case_in_address {
@@ -76,7 +76,7 @@ pub fn toggle_visitor(stretch: Size, person: Person) {
 }
 
 pub fn ask_for_hint() {
-  @hinted_case = @id
+  @hinted = @open_entry
   if @hint is some(hint) and hint.stretch() is some(stretch) {
     Window.scroll_into_view("day-{stretch / @id.level.stretches_a_day}")
   }
@@ -115,7 +115,7 @@ fn change(make_change: fn(edit Notebook)) {
 fn save(draft: Notebook) {
   // Such notes would read back as blank, so a bug in a view could wipe out the player's work.
   if not draft.suits(@puzzle) { panic("a move left notes that don't suit the case") }
-  @hinted_case = none
+  @hinted = none
   @last_saved = Entry { id: @id, notes: draft }
   case = @id
   @casebook.change(it => it.keep(case, draft))
