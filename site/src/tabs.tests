@@ -112,3 +112,13 @@ test "a tab only ever shows the hint that it last asked for" {
     }
   }
 }
+
+// A tab that's frozen, or in the back/forward cache, doesn't hear of other tabs' saves.
+test "a move doesn't overwrite a save that the tab hadn't heard of" {
+  elsewhere = open_tab("/?case=mild-1", browser: "elsewhere")
+  elsewhere.click("Eva’s lowest is exactly 25°")
+  tab = open_tab("/?case=mild-1")
+  tab.store(:local, "casebook", elsewhere.stored(:local, "casebook"), is_heard: false)
+  tab.click("Finn’s lowest is exactly 19°")
+  expect tab.texts(css(".chosen")) == ["25", "19"]
+}
