@@ -1,6 +1,6 @@
 // Several tabs share one casebook.
 import random { Rng }
-import test_tabs { BrowserTab, css, open_tab }
+import test_tabs { BrowserTab, css, open_tab, role }
 
 with test_tabs
 
@@ -121,4 +121,46 @@ test "a move doesn't overwrite a save that the tab hadn't heard of" {
   tab.store(:local, "casebook", elsewhere.stored(:local, "casebook"), is_heard: false)
   tab.click("Finn’s lowest is exactly 19°")
   expect tab.texts(css(".chosen")) == ["25", "19"]
+}
+
+type Move = mark | name | menu | hint | start_over | undo | redo
+
+fn make(move: Move, tab: BrowserTab) {
+  match move {
+    :mark => tab.click("Finn’s lowest is exactly 19°")
+    :name => tab.click("Finn, seen on Monday afternoon")
+    :menu => {
+      tab.click("Monday afternoon, 2nd visit")
+      tab.click(role(:option, "Eva"))
+    }
+    :hint => tab.click(css(".hint-box button"))
+    :start_over => tab.click("Start over")
+    :undo => tab.press("ctrl+z")
+    :redo => tab.press("ctrl+shift+z")
+  }
+}
+
+// The casebook as it's saved after the move, and again after an attempt to undo that.
+fn saves_after(move: Move, other_save: Str?, is_heard: Bool) -> (Text?, Text?) {
+  tab = open_tab("/?case=mild-1", browser: "is heard: {is_heard}")
+
+  // This leaves a step to undo, one to redo, and a hint that's ready to be written.
+  tab.click("Ada’s highest is exactly 24°")
+  for first in [Move.mark, :undo, :hint, :hint] { make(first, tab) }
+
+  tab.store(:local, "casebook", other_save, is_heard: is_heard)
+  make(move, tab)
+  moved = tab.stored(:local, "casebook")
+  make(:undo, tab)
+  (moved, tab.stored(:local, "casebook"))
+}
+
+test "whether a tab has heard of another's save makes no difference to what it saves" {
+  set_time_limit(120s)
+  elsewhere = open_tab("/?case=mild-1", browser: "elsewhere")
+  elsewhere.click("Eva’s lowest is exactly 25°")
+  elsewhere.click("Eva, seen on Monday afternoon")
+  other_save = elsewhere.stored(:local, "casebook")
+  move = each(Move.all)
+  expect saves_after(move, other_save, false) == saves_after(move, other_save, true)
 }
