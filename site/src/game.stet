@@ -83,8 +83,8 @@ pub fn ask_for_hint() {
 }
 
 pub fn follow_hint() {
-  advice = @hint else return
-  change((edit draft) => advice.apply(edit draft))
+  // The hint is read inside the change, since it goes if newer notes turn up.
+  change((edit draft) => if @hint is some(advice) { advice.apply(edit draft) })
 }
 
 pub fn start_over() {
@@ -93,17 +93,23 @@ pub fn start_over() {
 }
 
 pub fn undo() {
-  var draft = copy @notes
+  var draft = newest_notes()
   if @can_undo and @history.undo(edit draft) { save(draft) }
 }
 
 pub fn redo() {
-  var draft = copy @notes
+  var draft = newest_notes()
   if @can_redo and @history.redo(edit draft) { save(draft) }
 }
 
+// A tab that was frozen, or in the back/forward cache, may have missed another tab's saves.
+fn newest_notes() -> Notebook {
+  @casebook.read_again()
+  copy @notes
+}
+
 fn change(make_change: fn(edit Notebook)) {
-  var draft = copy @notes
+  var draft = newest_notes()
   make_change(edit draft)
   if draft == @notes { return }
   if not @is_as_left { @history.clear() }
