@@ -32,6 +32,13 @@ test "the arrow keys move along a scale" {
   expect tab.texts(css(".range"))[2] == "≤26° to 26°"
 }
 
+test "a scale leaves Alt+Left to the browser, which goes back with it" {
+  tab = open_tab("/")
+  tab.click("Ada’s lowest is exactly 20°")
+  tab.press("alt+left")
+  expect tab.is_focused("Ada’s lowest is exactly 20°")
+}
+
 test "the chart follows a mark" {
   tab = open_tab("/")
   tab.click("Ada’s lowest is exactly 20°")
