@@ -39,6 +39,18 @@ test "a scale leaves Alt+Left to the browser, which goes back with it" {
   expect tab.is_focused("Ada’s lowest is exactly 20°")
 }
 
+test "no control takes a key that moves the focus when it's part of a browser's shortcut" {
+  tab = open_tab("/")
+  control = each("Ada’s lowest is exactly 20°", "At least", "Warm", "Eva, seen on Monday afternoon")
+  tab.focus(control)
+  for modifier in ["alt", "ctrl", "meta"] {
+    for key in ["left", "right", "up", "down", "home", "end", "pageup", "pagedown"] {
+      tab.press("{modifier}+{key}")
+      expect tab.is_focused(control)
+    }
+  }
+}
+
 test "the chart follows a mark" {
   tab = open_tab("/")
   tab.click("Ada’s lowest is exactly 20°")
