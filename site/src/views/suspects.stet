@@ -57,6 +57,7 @@ view Scale(limit: Limit, pen: Relation) {
     role="toolbar"
     aria-label={game.limit_name(limit)}
     on.keydown={
+      if event.alt or event.ctrl or event.meta { return }
       move = list_keys.move_for(event.key, :row) else return
       event.prevent_default()
       move_focus(move)
