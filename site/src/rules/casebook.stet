@@ -41,6 +41,10 @@ pub fn Casebook.keep(edit self, id: CaseId, notes: Notebook) {
       or (@entries.size >= 200 and (old @entries).first_where(other => other.id != id) == entry)
   }
 
+  // The others stay in the order that they were played, so the next to go is the oldest too.
+  spec others = (old @entries).filter(entry => entry.id != id)
+  claim @entries[..@entries.size - 1] == others[if others.size < 200 { 0 } else { 1 }..]
+
   @entries.retain(entry => entry.id != id)
   @entries.push(Entry { id, notes })
   if @entries.size > max_entries { _ = @entries.remove(0) }

@@ -71,6 +71,16 @@ pub proof fn has_one_answer(puzzle: Puzzle, week: Answer) {
   }
 }
 
+// "2 unseen" means that two of the real visitors are neither given nor on the witnesses' list.
+pub proof fn counts_the_unseen(puzzle: Puzzle, stretch: Size) {
+  require stretch < puzzle.clues.size
+
+  spec clue = puzzle.clues[stretch]
+  claim clue.unseen() == puzzle.answer.lineups[stretch].count(
+    person => not clue.given.has(person) and not clue.seen.has(person)
+  )
+}
+
 // The visitor finds the dial beyond this end of their range and turns it to that end, where it
 // stays after each later visit, and is read.
 spec fn is_evidence(clue: Clue, ranges: [Range], lineup: [Person], turn: Size, end: End) -> Bool {

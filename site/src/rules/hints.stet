@@ -144,9 +144,27 @@ pub fn Hint.stretch(self) -> Size? {
   }
 }
 
+spec fn Hint.is_taken(self, notes: Notebook) -> Bool {
+  match self {
+    :wrong_mark(mark) => not notes.marks.has(mark)
+    :wrong_visit(stretch, turn, _) => notes.visits[stretch][turn] is none
+    :limit(_, mark) => notes.marks.has(mark)
+    :order(stretch, lineup) => every turn, person in lineup {
+      notes.visits[stretch][turn] == person
+    }
+  }
+}
+
 pub fn Hint.apply(self, edit notes: Notebook) {
   claim every puzzle: Puzzle {
     if (old notes).is_playable(puzzle) and @is_true(puzzle, old notes) { notes.is_playable(puzzle) }
+  }
+
+  // The notes end up saying what the hint said, and notes with no mistake still have none.
+  claim every puzzle: Puzzle {
+    if (old notes).is_playable(puzzle) and @is_true(puzzle, old notes) {
+      @is_taken(notes) and (has_mistake(puzzle, old notes) or not has_mistake(puzzle, notes))
+    }
   }
 
   match self {

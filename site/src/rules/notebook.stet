@@ -126,6 +126,7 @@ fn has_no_repeats(visits: [Person?]) -> Bool {
 
 pub fn Notebook.write(edit self, mark: Mark) {
   claim @marks.has(mark) and @visits == old @visits
+  claim @disturbs_only_rivals(old self, mark)
   claim every other in old @marks {
     if other.limit.person != mark.limit.person { @marks.has(other) }
   }
@@ -143,6 +144,18 @@ pub fn Notebook.write(edit self, mark: Mark) {
       leave_open(@marks, mark.limit.person, mark.nearest(range))
     }
   }
+}
+
+// No other mark has been added. One has only gone if it was of the same kind, or if no range could
+// make both true.
+pub spec fn Notebook.disturbs_only_rivals(self, earlier: Notebook, mark: Mark) -> Bool {
+  (every other in @marks { other == mark or earlier.marks.has(other) })
+    and every other in earlier.marks {
+      @marks.has(other)
+        or (other.limit == mark.limit and other.relation == mark.relation)
+        or (other.limit.person == mark.limit.person
+          and every range: Range { not (mark.is_true_of(range) and other.is_true_of(range)) })
+    }
 }
 
 // The range that's most like this one, of those that the mark is true of.
@@ -170,6 +183,7 @@ pub fn Notebook.erase(edit self, mark: Mark) {
 
 pub fn Notebook.toggle(edit self, mark: Mark) {
   claim @marks.has(mark) != (old @marks).has(mark) and @visits == old @visits
+  claim @disturbs_only_rivals(old self, mark)
   claim every other in old @marks {
     if other.limit.person != mark.limit.person { @marks.has(other) }
   }

@@ -23,6 +23,11 @@ pub data Charge { key person: Person, turns: Size, degrees: Int }
 
 // Whoever turned the dial farthest comes first.
 pub fn charges(puzzle: Puzzle) -> List<Charge> {
+  claim result.size == puzzle.answer.ranges.size
+  claim every person in 0..result.size {
+    any charge in result { charge.person == person }
+  }
+
   claim every place, charge in result {
     result[..place].all(above => above.degrees >= charge.degrees)
   }
