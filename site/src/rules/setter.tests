@@ -14,6 +14,11 @@ test "any case number gives a case that fits its level" (id: CaseId) {
   expect puzzle.clues.size == 5 * id.level.stretches_a_day
   expect puzzle.clues.all(clue => 1 <= clue.given.size <= id.level.crowd)
   expect puzzle.clues.sum(clue => clue.unseen()) <= id.level.unseen
+
+  // The chart shows one reading between two stretches, though each clue has its own copy.
+  for stretch, clue in puzzle.clues {
+    expect stretch % id.level.stretches_a_day == 0 or clue.before == puzzle.clues[stretch - 1].after
+  }
 }
 
 test "within a day, each stretch starts from the last reading" {
@@ -23,6 +28,36 @@ test "within a day, each stretch starts from the last reading" {
     if stretch % level.stretches_a_day > 0 {
       expect clues[stretch].before == clues[stretch - 1].after
     }
+  }
+}
+
+fn other_orders(lineup: Lineup) -> List<Lineup> {
+  match lineup {
+    [_] => []
+    [a, b] => [[b, a]]
+    [a, b, c] => [[a, c, b], [b, a, c], [b, c, a], [c, a, b], [c, b, a]]
+    else => panic("a stretch has one to three visits")
+  }
+}
+
+// Rule 4's proof would pass a setter that gave every visit away.
+test "a group's visits are only given if some other order would leave the same reading" (
+  id: CaseId,
+) {
+  set_time_limit(120s)
+  puzzle = set_case(id)
+  for stretch, clue in puzzle.clues {
+    if clue.given.size == 1 { continue }
+    has_lookalike = other_orders(puzzle.answer.lineups[stretch]).any(order => {
+      var setting: Int = clue.before
+      for person in order {
+        setting = setting.clamp(puzzle.answer.ranges[person].low, puzzle.answer.ranges[person].high)
+      }
+
+      setting == clue.after
+    })
+
+    expect clue.given.any(visitor => visitor is not none) == has_lookalike
   }
 }
 
