@@ -79,6 +79,11 @@ pub proof fn counts_the_unseen(puzzle: Puzzle, stretch: Size) {
   claim clue.unseen() == puzzle.answer.lineups[stretch].count(
     person => not clue.given.has(person) and not clue.seen.has(person)
   )
+
+  // Each real visitor is given, or is on the visits' menus.
+  claim every person in puzzle.answer.lineups[stretch] {
+    clue.given.has(person) or clue.offers(person, puzzle.headcount())
+  }
 }
 
 // The visitor finds the dial beyond this end of their range and turns it to that end, where it
