@@ -5,8 +5,15 @@ A logic puzzle, as a web page of HTML and SVG. Everyone in the office has a lowe
 It's written in Stet, whose pages are experimental.
 
     stet run --watch    # serves it, with Node 22.15 or later
-    stet test
+    stet test           # with --scripts, it needs Python 3 too
     stet prove
+
+## Open questions
+
+1. **Should a lone visitor always be given?** The brief gives "visits whose order makes no difference to any reading", and a lone visit has no order. The page reads that as being about order alone, so a lone visitor who went unseen has to be named. About 70% of Mild cases have one, and over 90% of the others. Giving them all would make the cases easier, and change what published links and saved notes mean.
+2. **Should an unfinished case ever be forgotten?** The 201st case silently pushes out the one played longest ago, even if that's unfinished and the rest are solved or blank. Those could go first, or the limit could be raised.
+3. **Should Start over ask first?** It doesn't, since it can be undone. But that chance ends with a reload, or a move on another case in the same tab.
+4. **What should the ending say when everyone ties?** About one Mild case in a thousand, such as 1865, ends "Everyone did. But mostly" and then names all three.
 
 ## Playing
 
@@ -14,7 +21,8 @@ It's written in Stet, whose pages are experimental.
 - Press the names under a chart in the order that they came, or press a visit to pick someone.
 - Each day's chart draws the dial's path from your notes, and says where they miss a reading.
 - **Hint** finds a mistake if there is one, or else the next thing that follows from your notes. No case needs a guess.
-- There are four levels, with three to six suspects. The address names the case, and always the same one, so you can send it to a friend. The browser keeps your notes on the last 200 cases that you played. Saved notes that no player could have written are ignored.
+- There are four levels, with three to six suspects. The address names the case, and always the same one, so you can send it to a friend. The browser keeps your notes on the last 200 cases that you played. Saved notes that can't be read, or that no player could have written, are ignored, and the other cases keep theirs. A browser that's killed can lose its last minute of saves.
+- Tabs share their notes. **Undo** and **Redo** work while the open case's notes are as this tab's last move left them, and a hint shows only for the notes that it was asked about.
 
 ## The rules
 
@@ -34,16 +42,16 @@ The rules are in site/src/rules, which has no vars or views. Rule 2 is kept by t
 
 - Rule 1, for every range and setting of the dial (dial.stet).
 - Every case keeps rules 3, 4 and 5, and its readings and witnesses tell the truth. The setter makes up weeks at random, and each is checked as it's made. What's proved is that a week that passes the check keeps those rules (puzzle.stet). fairness.stet states them a second time, without the check's definitions, so a slip in one of those fails a proof.
-- The same check makes sure that each count of unseen visitors is right, and that each real visitor is given or can be chosen (puzzle.stet).
+- The same check makes sure that each count of unseen visitors is right, and that each real visitor is given or can be chosen (puzzle.stet, and again in fairness.stet).
 - The solver never rules out a limit or an order that fits the clues (bounds.stet, solver.stet).
 - Notes stay *playable*: the marks could all be true, the given visits are untouched, the other visits hold only people who are on offer, and nobody is twice in a stretch. Blank notes are playable, and so are they after any mark on a suspect, any choice from a visit's menu, any press of a name, and any hint (notebook.stet, hints.stet).
-- Marking one person's limit leaves the visits, and the marks on everyone else, in place. Pressing a name puts that person in or takes them out. It only displaces a guess, and only when no visit is empty.
+- Marking a limit leaves the visits in place, and adds no other mark. It only removes a mark of the same kind on that limit, or one that couldn't be true along with it. Pressing a name puts that person in or takes them out. It only displaces a guess, and only when no visit is empty.
 - A case counts as solved just when every visit is right, and the marks leave each person only their real range (notebook.stet).
-- A hint points out a mistake just when the notes have one, and it's a real one. Any other hint is true, and follows from the player's marks and the one stretch that it names (hints.stet). That's what a hint means. Its words are only tested.
+- A hint points out a mistake just when the notes have one, and it's a real one. Any other hint is true, and follows from the player's marks and the one stretch that it names. Taking a hint writes down what it said, and notes with no mistake still have none (hints.stet). That's what a hint means. Its words are only tested.
 - However the notes are finished, the dial stays inside the path worked out for the chart, a reading called explained is met, and one called missed is missed (trace.stet).
-- Playable notes that are put in the casebook come back unchanged. No other case's notes change, and only those played longest ago are dropped, once there are 200. Whatever the casebook holds, a case opens with playable notes (casebook.stet).
+- Playable notes that are put in the casebook come back unchanged. The other cases keep their notes and their order, and only the one played longest ago is dropped, once there are 200. Whatever the casebook holds, a case opens with playable notes (casebook.stet). Reading it from the browser's text is only tested.
 - A case's code, such as `warm-12`, reads back as the same level and number (level.stet).
-- The ending ranks people by their totals, and blames just those who tie for the top (story.stet).
+- The ending ranks everyone by their totals, and blames just those who tie for the top (story.stet).
 
 **Checked as the page runs**
 
@@ -51,12 +59,14 @@ The rules are in site/src/rules, which has no vars or views. Rule 2 is kept by t
 
 **Only tested**
 
-- That the setter soon finds a week that passes, of the size that its level promises, and gives no more visits than it should.
+- That the setter soon finds a week that passes, of the size that its level promises, and gives no more visits than it should. The proofs take each stretch's first reading as told, so that it's the one drawn at the end of the stretch before is only tested too.
 - That a link goes on meaning the same case. site/src/published.tests pins 23 cases of each level, with their suspects' names, and one saved casebook.
 - That there's always a next hint, and that hints lead all the way to the answer, from blank, half-finished or mistaken notes.
 - That a reading gets a verdict whenever the notes settle it.
 - The replay and the totals at the end.
-- The words of hints, the charts, the browser's storage, undo, and all else that the page draws or does.
+- That a damaged entry costs no other case its notes, and that tabs don't overwrite each other's work, even one that missed a save.
+- That every stop of the Tab key shows the focus, in light and dark (test/focus.py).
+- The words of hints, the charts, undo, and all else that the page draws or does.
 
 ## Stet's parts
 
