@@ -8,20 +8,17 @@ It's written in Stet, whose pages are experimental.
     stet test           # with --scripts, it needs Python 3 too
     stet prove
 
-## Open questions
-
-1. **Should a lone visitor always be given?** The brief gives "visits whose order makes no difference to any reading", and a lone visit has no order. The page reads that as being about order alone, so a lone visitor who went unseen has to be named. About 70% of Mild cases have one, and over 90% of the others. Giving them all would make the cases easier, and change what published links and saved notes mean.
-2. **Should an unfinished case ever be forgotten?** The 201st case silently pushes out the one played longest ago, even if that's unfinished and the rest are solved or blank. Those could go first, or the limit could be raised.
-3. **Should Start over ask first?** It doesn't, since it can be undone. But that chance ends with a reload, or a move on another case in the same tab.
-4. **What should the ending say when everyone ties?** About one Mild case in a thousand, such as 1865, ends "Everyone did. But mostly" and then names all three.
-
 ## Playing
 
 - Press a degree to mark a suspect's limit. **At least** and **At most** record what you only half know.
+- The words beside a suspect say only what follows from your marks. They're "range unknown" with no marks, and "22° to 24°" once the marks settle both limits. Otherwise they name just the limits that you've marked, each by its own marks, as in "lowest 19–21°, highest 23° or more". Marks that leave a limit one value give that value, so "at least 28°" reads "28°".
 - Press the names under a chart in the order that they came, or press a visit to pick someone.
-- Each day's chart draws the dial's path from your notes, and says where they miss a reading.
+- Each day's chart draws the dial's path from your notes, and says where they miss a reading. A key follows Friday.
+- Each visit stands under its own column of the chart. In any window from 360 pixels wide, none overlaps another. On a busy day they shrink, and if that would make them hard to press, every second one stands a row lower.
+- In a narrow window the days slide sideways, under five buttons, Mon to Fri. Pressing one brings its day into view, and leaves the notes, Undo and an open hint alone. The marked button is that of the day that shows most, however it got there. None is marked if the key leaves less than half of Friday showing.
 - **Hint** finds a mistake if there is one, or else the next thing that follows from your notes. No case needs a guess.
-- There are four levels, with three to six suspects. The address names the case, and always the same one, so you can send it to a friend. The browser keeps your notes on the last 200 cases that you played. Saved notes that can't be read, or that no player could have written, are ignored, and the other cases keep theirs. A browser that's killed can lose its last minute of saves.
+- **Start over** doesn't ask first, since it can be undone.
+- There are four levels, with three to six suspects. The address names the case, and always the same one, so you can send it to a friend. The browser keeps your notes on the last 200 cases that you played, so the 201st pushes out the one played longest ago, finished or not. Saved notes that can't be read, or that no player could have written, are ignored, and the other cases keep theirs. A browser that's killed can lose its last minute of saves.
 - Tabs share their notes. **Undo** and **Redo** work while the open case's notes are as this tab's last move left them, and a hint shows only for the notes that it was asked about.
 
 ## The rules
@@ -32,7 +29,7 @@ It's written in Stet, whose pages are experimental.
 4. Visits whose order makes no difference are given. If the same people in another order would leave the same reading, every visit that differs between the two orders is filled in from the start.
 5. A case has exactly one answer.
 
-The brief leaves these open, so they're this page's own choices. The dial runs from 16° to 28°, and is reset overnight, so each day opens with a new reading. You're told how many people passed between two readings, and nobody passes twice in that time. A lone visitor has no order to work out, but may have gone unseen, and then you have to name them.
+The brief leaves these open, so they're this page's own choices. The dial runs from 16° to 28°, and is reset overnight, so each day opens with a new reading. You're told how many people passed between two readings, and nobody passes twice in that time. The brief gives away order, and not who came, so a lone visitor who went unseen has to be named.
 
 ## What's proved, and what's only tested
 
