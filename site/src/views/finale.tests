@@ -94,6 +94,20 @@ test "a tie names both culprits, and each bar is as long as its charge" {
   }
 }
 
+test "when everyone ties, all are equally to blame" {
+  tab = open_tab("/?case=mild-1865")
+  solve_by_hints(tab)
+  expect tab.texts(css("#finale h2")) == ["Everyone did. And all are equally to blame."]
+  expect tab.texts(css(".charges li")).map(line => Text(line.cut_text(" in ").0))
+    == ["Cleo 14°", "Gus 14°", "Hana 14°"]
+}
+
+test "three culprits out of four are listed with a comma and one 'and'" {
+  tab = open_tab("/?case=warm-727")
+  solve_by_hints(tab)
+  expect tab.texts(css("#finale h2")) == ["Everyone did. But mostly Ben, Finn and Gus."]
+}
+
 test "the replay of a day with three stretches says when each visit was, and what came of it" {
   set_time_limit(120s)
   tab = open_tab("/?case=heated-1")
