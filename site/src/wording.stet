@@ -1,6 +1,7 @@
 // How the page puts a case into words.
 import ./rules/bounds { Span, whole_dial }
 import ./rules/level { Level, days_in_week }
+import ./rules/story { Charge, culprits }
 
 pub const day_names: List<Text> = ["Monday", "Tuesday", "Wednesday", "Thursday", "Friday"]
 pub const ordinals: List<Text> = ["1st", "2nd", "3rd"]
@@ -33,4 +34,10 @@ pub fn span_text(span: Span) -> Text {
   if span.least == whole_dial.least { return "≤{span.most}°" }
   if span.most == whole_dial.most { return "≥{span.least}°" }
   "{span.least}–{span.most}°"
+}
+
+// The answer to the title's question. `ranked` and `names` each have the whole office.
+pub fn blame_text(ranked: [Charge], names: [Text]) -> Text {
+  blamed = culprits(ranked).map(person => names[person])
+  "Everyone did. But mostly {blamed.join(" and ")}."
 }

@@ -2,7 +2,7 @@
 import icons { Icon }
 import ../game
 import ../rules/story { Charge, Visit }
-import ../wording { stretch_name }
+import ../wording { blame_text, stretch_name }
 import ./face { Face }
 import ./thermostat { Thermostat }
 
@@ -10,12 +10,12 @@ const visit_time = 1500ms
 
 pub view Finale() {
   live charges = story.charges(game.puzzle)
-  live culprits = story.culprits(@charges).map(person => game.name(person)).join(" and ")
+  live names = List.filled_by(game.coworkers.size, person => game.name(person))
 
   <section class="finale sheet" id="finale" tabindex="-1" aria-label="Case closed">
     <div class="verdict">
       <p class="stamp">"Case closed"</p>
-      <h2>"Everyone did. But mostly {@culprits}."</h2>
+      <h2>{blame_text(@charges, @names)}</h2>
       if game.id.plus(1) is some(next) {
         <button class="primary" on.click={game.open(next)}>"Open case {next.number}"</button>
       }
