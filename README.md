@@ -18,6 +18,7 @@ It's written in Stet, whose pages are experimental.
 - In a narrow window the days slide sideways, under five buttons, Mon to Fri. Pressing one brings its day into view, and leaves the notes, Undo and an open hint alone. The marked button is that of the day that shows most, however it got there. None is marked if the key leaves less than half of Friday showing.
 - **Hint** finds a mistake if there is one, or else the next thing that follows from your notes. No case needs a guess.
 - **Start over** doesn't ask first, since it can be undone.
+- The ending blames just those who turned the dial farthest, as in "But mostly Ben, Finn and Gus". If everyone ties, all are equally to blame.
 - There are four levels, with three to six suspects. The address names the case, and always the same one, so you can send it to a friend. The browser keeps your notes on the last 200 cases that you played, so the 201st pushes out the one played longest ago, finished or not. Saved notes that can't be read, or that no player could have written, are ignored, and the other cases keep theirs. A browser that's killed can lose its last minute of saves.
 - Tabs share their notes. **Undo** and **Redo** work while the open case's notes are as this tab's last move left them, and a hint shows only for the notes that it was asked about.
 
@@ -48,7 +49,7 @@ The rules are in site/src/rules, which has no vars or views. Rule 2 is kept by t
 - However the notes are finished, the dial stays inside the path worked out for the chart, a reading called explained is met, and one called missed is missed (trace.stet).
 - Playable notes that are put in the casebook come back unchanged. The other cases keep their notes and their order, and only the one played longest ago is dropped, once there are 200. Whatever the casebook holds, a case opens with playable notes (casebook.stet). Reading it from the browser's text is only tested.
 - A case's code, such as `warm-12`, reads back as the same level and number (level.stet).
-- The ending ranks everyone by their totals, and blames just those who tie for the top (story.stet).
+- The ending ranks everyone by their totals, and blames just those who tie for the top (story.stet). Its sentence is only tested, for every way that an office can tie.
 
 **Checked as the page runs**
 

@@ -39,5 +39,11 @@ pub fn span_text(span: Span) -> Text {
 // The answer to the title's question. `ranked` and `names` each have the whole office.
 pub fn blame_text(ranked: [Charge], names: [Text]) -> Text {
   blamed = culprits(ranked).map(person => names[person])
-  "Everyone did. But mostly {blamed.join(" and ")}."
+  if blamed.size == names.size { return "Everyone did. And all are equally to blame." }
+  "Everyone did. But mostly {listed(blamed)}."
+}
+
+fn listed(names: [Text]) -> Text {
+  if names.size <= 2 { return names.join(" and ") }
+  "{names[0]}, {listed(names[1..])}"
 }
