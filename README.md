@@ -58,7 +58,7 @@ The rules are in site/src/rules, which has no vars or views. Rule 2 is kept by t
 **Only tested**
 
 - That the setter soon finds a week that passes, of the size that its level promises, and gives no more visits than it should. The proofs take each stretch's first reading as told, so that it's the one drawn at the end of the stretch before is only tested too.
-- That a link goes on meaning the same case. site/src/published.tests pins 23 cases of each level, with their suspects' names, and one saved casebook.
+- That a link goes on meaning the same case. site/src/published.tests pins the first 300 cases of each level and three late ones (365, 65,537 and 999,999), with their suspects' names, and one saved casebook. A case is set afresh from its link, which has no version, so a change to the setter that alters only other cases would still pass.
 - That there's always a next hint, and that hints lead all the way to the answer, from blank, half-finished or mistaken notes.
 - That a reading gets a verdict whenever the notes settle it.
 - The replay and the totals at the end.

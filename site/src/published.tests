@@ -31,10 +31,9 @@ fn case_file(id: CaseId) -> Text {
   lines.join("\n")
 }
 
-fn fingerprint(level: Level) -> Text {
+fn fingerprint(level: Level, numbers: [Int]) -> Text {
   var files = ""
-  for number in 1..=20 { files.add(case_file(CaseId { level, number })) }
-  for number in [365, 65_537, 999_999] { files.add(case_file(CaseId { level, number })) }
+  for number in numbers { files.add(case_file(CaseId { level, number })) }
   codec.hex(sha256.sha256(files)[..8])
 }
 
@@ -112,6 +111,25 @@ test "Boiling 1 stays as it was published" {
     """
 }
 
+// This case changes if evidence that needs a morning is worth one point more.
+test "Boiling 23 keeps its ranges and its Monday" {
+  expect case_file(CaseId { level: :boiling, number: 23 }).lines()[..4].join("\n") == """
+    Ada 26-27, Ben 22-25, Cleo 18-19, Dev 24-25, Eva 21-22, Hana 20-23
+    26 Cleo 19, given [Cleo], seen []
+    19 Eva 21, given [?], seen []
+    21 Hana Ada 26, given [? ?], seen [Hana]
+    """
+}
+
+// This case has just enough to put in order that the setter doesn't find it dull.
+test "Mild 48 keeps its ranges and its Monday" {
+  expect case_file(CaseId { level: :mild, number: 48 }).lines()[..3].join("\n") == """
+    Eva 24-25, Gus 22-26, Hana 20-23
+    28 Eva 25, given [?], seen []
+    25 Hana 23, given [Hana], seen []
+    """
+}
+
 test "the first twenty cases of each level, and a few late ones, stay as they were published" {
   set_time_limit(120s)
   (level, published) = each(
@@ -120,7 +138,26 @@ test "the first twenty cases of each level, and a few late ones, stay as they we
     (Level.heated, "aed4971b8c396444"),
     (Level.boiling, "4d4e67ccadc875bc"),
   )
-  expect fingerprint(level) == published
+  expect fingerprint(level, List.filled_by(20, i => i + 1) + [365, 65_537, 999_999]) == published
+}
+
+test "the first 300 cases of each level stay as they were published, a hundred at a time" {
+  set_time_limit(120s)
+  (level, first, published) = each(
+    (Level.mild, 1, "5cfd1843e562427e"),
+    (Level.mild, 101, "7a58e93f2b2164db"),
+    (Level.mild, 201, "caa0bc067718ea54"),
+    (Level.warm, 1, "15d9c27c2fc3c39f"),
+    (Level.warm, 101, "f7eb4c7558364f8d"),
+    (Level.warm, 201, "1e8aa34def83a6e6"),
+    (Level.heated, 1, "f6d442d40f3414d7"),
+    (Level.heated, 101, "c5c7747f92ef91b8"),
+    (Level.heated, 201, "f7549415b06f5552"),
+    (Level.boiling, 1, "f8305f1d8650f172"),
+    (Level.boiling, 101, "7431f48027136285"),
+    (Level.boiling, 201, "7366e7cda75d0fab"),
+  )
+  expect fingerprint(level, List.filled_by(100, i => first + i)) == published
 }
 
 // Few cases reach their level's limit on unseen visits, so the fingerprints can miss a small
