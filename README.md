@@ -45,6 +45,7 @@ The rules are in site/src/rules, which has no vars or views. Rule 2 is kept by t
 - Notes stay *playable*: the marks could all be true, the given visits are untouched, the other visits hold only people who are on offer, and nobody is twice in a stretch. Blank notes are playable, and so are they after any mark on a suspect, any choice from a visit's menu, any press of a name, and any hint (notebook.stet, hints.stet).
 - Marking a limit leaves the visits in place, and adds no other mark. It only removes a mark of the same kind on that limit, or one that couldn't be true along with it. Pressing a name puts that person in or takes them out. It only displaces a guess, and only when no visit is empty.
 - A case counts as solved just when every visit is right, and the marks leave each person only their real range (notebook.stet).
+- A suspect's summary allows just the ranges that the marks do. It gives a range when they leave only one, and otherwise has just the limits that are marked, each by its own marks (summary.stet). Putting it in words is only tested.
 - A hint points out a mistake just when the notes have one, and it's a real one. Any other hint is true, and follows from the player's marks and the one stretch that it names. Taking a hint writes down what it said, and notes with no mistake still have none (hints.stet). That's what a hint means. Its words are only tested.
 - However the notes are finished, the dial stays inside the path worked out for the chart, a reading called explained is met, and one called missed is missed (trace.stet).
 - Playable notes that are put in the casebook come back unchanged. The other cases keep their notes and their order, and only the one played longest ago is dropped, once there are 200. Whatever the casebook holds, a case opens with playable notes (casebook.stet). Reading it from the browser's text is only tested.

@@ -211,7 +211,8 @@ test "notes that were saved by the published page are still read" with test_tabs
       ]}}]}
       """,
   )
-  expect tab.texts(css(".range")) == ["19° to ≥19°", "≤26° to ≤26°", "? to ?", "≥24° to ≥24°"]
+  expect tab.texts(css(".range"))
+    == ["lowest 19°", "highest 26° or less", "range unknown", "lowest 24° or more"]
   expect tab.texts(css("#day-0 .name")) == ["Finn", "1st"]
   expect tab.texts(css("#stretch-2 .name")) == ["Finn", "2nd", "Ben"]
 }

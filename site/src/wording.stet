@@ -1,7 +1,9 @@
 // How the page puts a case into words.
-import ./rules/bounds { Span, whole_dial }
+import ./rules/bounds { Span }
+import ./rules/dial { Degrees, dial_max, dial_min }
 import ./rules/level { Level, days_in_week }
 import ./rules/story { Charge, culprits }
+import ./rules/summary { Summary }
 
 pub const day_names: List<Text> = ["Monday", "Tuesday", "Wednesday", "Thursday", "Friday"]
 pub const ordinals: List<Text> = ["1st", "2nd", "3rd"]
@@ -29,11 +31,37 @@ pub fn stretch_name(level: Level, stretch: Size) -> Text {
 }
 
 pub fn span_text(span: Span) -> Text {
-  if span == whole_dial { return "?" }
-  if span.least == span.most { return "{span.least}°" }
-  if span.least == whole_dial.least { return "≤{span.most}°" }
-  if span.most == whole_dial.most { return "≥{span.least}°" }
-  "{span.least}–{span.most}°"
+  least = if span.least == dial_min { none } else { some(span.least) }
+  most = if span.most == dial_max { none } else { some(span.most) }
+  degrees_text(least, most) else "any temperature"
+}
+
+// The words beside a suspect, as phrases that each stay on one line.
+pub fn summary_phrases(summary: Summary) -> List<Text> {
+  match summary {
+    :settled(range) => ["{range.low}° to {range.high}°"]
+    :open(low, high) => {
+      said = (degrees_text(low.least, low.most), degrees_text(high.least, high.most))
+      match said {
+        (none, none) => ["range unknown"]
+        (some(lowest), none) => ["lowest {lowest}"]
+        (none, some(highest)) => ["highest {highest}"]
+        (some(lowest), some(highest)) => ["lowest {lowest},", "highest {highest}"]
+      }
+    }
+  }
+}
+
+// Returns none if neither side is bounded.
+fn degrees_text(least: Degrees?, most: Degrees?) -> Text? {
+  (from, to) = (least else dial_min, most else dial_max)
+  if from == to { return "{from}°" }
+  match (least, most) {
+    (none, none) => none
+    (some(_), none) => "{from}° or more"
+    (none, some(_)) => "{to}° or less"
+    (some(_), some(_)) => "{from}–{to}°"
+  }
 }
 
 // The answer to the title's question. `ranked` and `names` each have the whole office.

@@ -31,7 +31,7 @@ test "an objection is on its own day, and names its own time and reading" {
   tab.click("Finn’s lowest is exactly 22°")
   expect tab.count(css(".objection")) == 1
   expect tab.texts(css("#day-3 .objection"))
-    == ["By your notes this lunchtime ends at ≥22°, but the reading is 20°."]
+    == ["By your notes this lunchtime ends at 22° or more, but the reading is 20°."]
 }
 
 test "the third visit of a stretch is filled like the others" {

@@ -13,14 +13,19 @@ p { margin: 0.6rem 0 0; font-size: 0.8rem; }
 
 .who { --face-size: 2rem; display: flex; align-items: center; gap: 0.5rem; }
 .who h3 { margin: 0; font-size: 1rem; color: var(--person); }
-.who .muted { font-size: 0.78rem; }
+.who .muted { font-size: 0.78rem; white-space: nowrap; }
 
+/* Two lines are no taller than the portrait, so a mark never moves the scales under a finger. */
 .range {
   margin-left: auto;
   font-size: 0.85rem;
   font-weight: 600;
   font-variant-numeric: tabular-nums;
+  line-height: 1rem;
+  text-align: right;
 }
+
+.range span { display: inline-block; }
 
 .scale {
   display: grid;

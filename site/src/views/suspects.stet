@@ -3,7 +3,8 @@ import widgets/list_keys
 import ../game
 import ../rules/dial { Degrees, End, Limit, Person, dial_max, dial_min }
 import ../rules/notebook { Mark, Relation }
-import ../wording { span_text }
+import ../rules/summary { summarize }
+import ../wording { summary_phrases }
 import ./face { Face }
 
 pub view Suspects() {
@@ -27,14 +28,19 @@ pub view Suspects() {
 
 view Suspect(person: Person, pen: Relation) {
   live coworker = game.coworkers[person]
-  live known = game.known[person]
+  live phrases = summary_phrases(summarize(game.notes, person, game.puzzle.headcount()))
 
   <div class="suspect person-{person}">
     <div class="who">
       <Face coworker={@coworker}/>
       <h3>{@coworker.first_name}</h3>
       <span class="muted">{@coworker.job}</span>
-      <span class="range">"{span_text(@known.span(:low))} to {span_text(@known.span(:high))}"</span>
+      <span class="range">
+        for i, phrase in @phrases key i {
+          if i > 0 { " " }
+          <span>{phrase}</span>
+        }
+      </span>
     </div>
     for end in End.all { <Scale limit={Limit { person, end }} pen={pen}/> }
   </div>
