@@ -21,10 +21,23 @@ h4 {
 
 .fits h4 { color: var(--right); }
 
-/* The visits have no width of their own, so that their centers are as evenly spaced as the chart's. */
-.visits { display: flex; justify-content: space-evenly; }
-.visit { --face-size: min(2.4rem, 8.6cqw); position: relative; width: 0; }
+/* As in the chart, each visit has one share of the width, and the readings have half on each side. */
+.visits { display: flex; }
+.visits::before, .visits::after { content: ""; flex: 0.5; }
+.visit { flex: 1; container-type: inline-size; }
 .visit, .slot { display: flex; flex-direction: column; align-items: center; gap: 0; }
+
+/* All that a visit draws is sized to fit in --room, so that it stays clear of its neighbors. */
+.visit > * { --room: 100cqw; --face-size: min(2.4rem, 0.88 * var(--room)); }
+
+/* A share this narrow would be hard to press. So every second visit hangs a row lower, which leaves
+   each up to two shares. */
+@container (width < 1.75rem) {
+  .visit > * { --room: min(2.2rem, 180cqw); }
+
+  .visit:nth-child(even)::before, .visit:only-child::after { content: ""; height: 3.2rem; }
+  .visit::before { border-left: 1px dashed var(--muted-foreground); }
+}
 
 .slot {
   width: var(--face-size);
@@ -43,7 +56,13 @@ h4 {
 /* The look shows a select's focus on its border, which a slot doesn't have. */
 .slot:focus-visible { outline: 2px solid var(--ring); outline-offset: 2px; }
 
-.name { color: var(--person); font-size: 0.72rem; font-weight: 700; line-height: 1.4; }
+.name {
+  color: var(--person);
+  font-size: min(0.72rem, var(--room) / 3);
+  font-weight: 700;
+  line-height: 1rem;
+}
+
 .vacant .name { color: var(--muted-foreground); font-weight: 400; }
 
 .blank {
@@ -59,16 +78,18 @@ h4 {
 
 .slot:hover .blank { background: var(--brass); color: var(--wall); }
 
+.portrait { position: relative; }
+
 .pin {
   position: absolute;
-  top: -0.15rem;
-  left: calc(var(--face-size) / 6);
+  top: -10%;
+  right: -5%;
   display: flex;
   padding: 2px;
   border-radius: 50%;
   background: var(--ink);
   color: var(--paper);
-  font-size: 0.55rem;
+  font-size: min(0.55rem, var(--room) / 4);
 }
 
 .choice { --face-size: 1.6rem; display: flex; align-items: center; gap: 0.5rem; }
@@ -81,7 +102,11 @@ h4 {
   color: var(--muted-foreground);
 }
 
+/* A label that's wider than its stretch gives up its padding. */
 .sightings > * {
+  display: flex;
+  justify-content: center;
+  max-width: 100%;
   padding: 0 0.35rem;
   border: 1px solid transparent;
   border-radius: 1rem;

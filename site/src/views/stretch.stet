@@ -41,8 +41,10 @@ pub view Stretch(stretch: Size) {
 
 view GivenVisit(person: Person) {
   <div class="visit given person-{person}">
-    <Face coworker={game.coworkers[person]}/>
-    <span class="pin"><Icon name={icons.lock}/></span>
+    <div class="portrait">
+      <Face coworker={game.coworkers[person]}/>
+      <span class="pin"><Icon name={icons.lock}/></span>
+    </div>
     <span class="name">{game.name(person)}</span>
   </div>
 }
