@@ -73,4 +73,5 @@ The page uses the look, icons, dialog, menus, tooltips, shortcuts, list_keys and
 
 - extra/sortable orders a full list, but a lineup has empty visits, visits that can't move, and strangers to name.
 - widgets/range_slider always has both ends set, but a limit can be unknown, or only bounded.
+- widgets/tabs shows one panel for a choice that the app keeps, but the days all stay in the page, and the marked button follows their scrolling.
 - extra/data_table, since nothing here is a table. The ranking at the end is a bar chart.

@@ -8,12 +8,6 @@ main {
   padding: 1rem;
 }
 
-.week {
-  display: grid;
-  grid-template-columns: repeat(auto-fill, minmax(22rem, 1fr));
-  gap: 1rem;
-}
-
 aside {
   display: grid;
   gap: 0.6rem;
@@ -24,22 +18,8 @@ aside {
   border-radius: 0.75rem;
 }
 
-/* On a narrow screen the days slide sideways, which keeps the suspects close under the chart. */
+/* week.css makes the days slide sideways at the same width. */
 @media (width < 52rem) {
   main { grid-template-columns: minmax(0, 1fr); gap: 0.6rem; padding: 0.6rem; }
-
-  .week {
-    position: relative;
-    grid-template-columns: none;
-    grid-auto-flow: column;
-    grid-auto-columns: min(96%, 26rem);
-    gap: 0.5rem;
-    margin: 0 -0.6rem;
-    padding: 0 0.6rem 0.3rem;
-    overflow-x: auto;
-    scroll-snap-type: x mandatory;
-  }
-
-  .week > :global(*) { scroll-snap-align: center; }
   aside { position: static; max-height: none; }
 }

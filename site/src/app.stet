@@ -1,14 +1,12 @@
 import widgets/shortcuts { Command }
 import widgets/tooltips { Tooltips }
 import ./game
-import ./rules/level { days_in_week }
-import ./views/day { Day }
 import ./views/finale { Finale }
 import ./views/hint_box { HintBox }
-import ./views/legend { Legend }
 import ./views/masthead { Masthead }
 import ./views/suspects { Suspects }
 import ./views/toolbar { Toolbar }
+import ./views/week { Week }
 
 type Shortcut = undo | redo
 
@@ -39,9 +37,6 @@ view Page() {
 
 view Case() {
   if game.is_solved { <Finale/> }
-  <section class="week" aria-label="The week">
-    for day in 0..days_in_week { <Day day={day}/> }
-    <Legend/>
-  </section>
+  <Week/>
   <aside><HintBox/><Suspects/></aside>
 }

@@ -1,0 +1,100 @@
+// These play Heated case 3. They need a layout, so they run in Chromium.
+import test_tabs { BrowserTab, becomes_true, css, open_blank_tab, role }
+
+with test_tabs
+
+const buttons: List<Text> = ["Mon", "Tue", "Wed", "Thu", "Fri"]
+
+fn open_at(width: Int) -> BrowserTab {
+  tab = open_blank_tab()
+  tab.resize(width, 800)
+  tab.visit("/?case=heated-3")
+  tab
+}
+
+fn marked(tab: BrowserTab) -> List<Text> { tab.texts(css(`.day-buttons [aria-pressed="true"]`)) }
+
+// Whether the week comes to show all of this day, with just its button marked.
+fn comes_to(tab: BrowserTab, day: Size) -> Bool {
+  becomes_true(10s, () => {
+    (week, card) = (tab.bounding_box(css(".week")), tab.bounding_box(css("#day-{day}")))
+    week.x <= card.x
+      and card.x + card.width <= week.x + week.width
+      and marked(tab) == [buttons[day]]
+  })
+}
+
+test "a button brings its day into view, and the mark follows a swipe" {
+  set_time_limit(120s)
+  tab = open_blank_tab()
+  tab.add_touch_screen()
+  tab.resize(390, 800)
+  tab.visit("/?case=heated-3")
+  expect tab.texts(css(".day-buttons button")) == buttons and comes_to(tab, 0)
+  row = tab.bounding_box(css(".day-buttons"))
+  expect row.y + row.height <= tab.bounding_box(css(".week")).y
+  tab.tap("Thu")
+  expect comes_to(tab, 3) and tab.is_disabled("Undo")
+  tab.finger_down(css(".week"), 330.0, 20.0)
+  tab.finger_move(css(".week"), 60.0, 20.0)
+  tab.finger_up()
+  expect comes_to(tab, 4)
+}
+
+// At 831 pixels, nearly two days show at once.
+test "each day can be reached from either side by keyboard, wherever the days slide" {
+  set_time_limit(120s)
+  tab = open_at(each(360, 600, 831))
+  tab.focus("Mon")
+  for day in 1..5 {
+    for key in ["tab", "enter"] { tab.press(key) }
+    expect comes_to(tab, day) and tab.is_focused(buttons[day])
+  }
+
+  for day in reverse 0..4 {
+    for key in ["shift+tab", "space"] { tab.press(key) }
+    expect comes_to(tab, day) and tab.is_focused(buttons[day])
+  }
+}
+
+test "a hint marks its day, and the buttons leave the hint, the notes and Undo alone" {
+  set_time_limit(120s)
+  tab = open_at(each(390, 831))
+  tab.click("Cleo, seen on Tuesday afternoon")
+  tab.click("Tuesday morning, 1st visit")
+  tab.click(role(:option, "Ben"))
+  tab.click("Mon")
+  expect comes_to(tab, 0)
+  tab.click("Hint")
+  expect comes_to(tab, 1)
+  tab.click("Tell me")
+  saved = tab.stored(:local, "casebook")
+  tab.click("Fri")
+  expect comes_to(tab, 4) and tab.stored(:local, "casebook") == saved
+  expect tab.texts(css("#hint")) == ["Ben didn’t come 1st on Tuesday morning."]
+  tab.click("Undo")
+  expect tab.texts(css("#day-1 .name")) == ["1st", "Finn", "Cleo", "2nd"]
+}
+
+test "the key marks no day, and a new case starts on Monday" {
+  set_time_limit(120s)
+  tab = open_at(390)
+  tab.scroll_by(css(".week"), 5000.0, 0.0)
+  expect becomes_true(10s, () => marked(tab).is_empty())
+  tab.click("Next case")
+  expect comes_to(tab, 0)
+}
+
+test "a wide window has no day buttons, and they're right again once it narrows" {
+  set_time_limit(120s)
+  tab = open_at(390)
+  tab.click("Thu")
+  expect comes_to(tab, 3)
+  for width in [832, 1366] {
+    tab.resize(width, 800)
+    expect not buttons.any(button => tab.is_visible(button))
+  }
+
+  tab.resize(390, 800)
+  expect tab.is_visible("Thu") and (comes_to(tab, 0) or comes_to(tab, 3))
+}
