@@ -26,6 +26,20 @@ test "the help's example follows the rule" {
   expect tab.count(css("output")) == 0
 }
 
+test "the help says that a lone visitor may have gone unseen" {
+  tab = open_tab("/")
+  tab.click("How to play")
+  expect tab.has_text(css("dialog"), "Someone who passed alone may have gone unseen")
+}
+
+test "the key has a picture and a sentence for the dotted line and the grey band" {
+  tab = open_tab("/")
+  expect tab.texts(css(".legend p:has(svg .mystery)"))
+    == ["A dotted line leads to a reading that your notes don’t explain yet."]
+  expect tab.texts(css(".legend p:has(svg .doubt)"))
+    == ["A grey band is where the dial could be, by your notes."]
+}
+
 test "the largest case fits a phone" {
   set_time_limit(120s)
   tab = open_tab("/?case=boiling-1")

@@ -21,6 +21,7 @@ pub view Help(on.close) {
       <li>
         "Under each chart are the people who were seen, in no special order. An unseen visitor could be anyone else."
       </li>
+      <li>"Someone who passed alone may have gone unseen, and then you have to name them."</li>
       <li>"Visits whose order makes no difference are given, and wear a padlock."</li>
       <li>"Every limit shows in some reading. There’s one answer, and you never have to guess."</li>
     </ul>

@@ -5,7 +5,7 @@
 }
 
 h3 { margin: 0; font-size: 1.15rem; }
-p { display: flex; align-items: center; gap: 0.8rem; margin: 0.8rem 0 0; font-size: 0.85rem; }
+p { display: flex; align-items: center; gap: 0.8rem; margin: 0.4rem 0 0; font-size: 0.85rem; }
 svg { flex: none; width: 2.5rem; }
 text { fill: var(--paper); font-size: 13px; font-weight: 700; text-anchor: middle; }
 path { fill: none; stroke-width: 3; stroke-linecap: round; stroke-linejoin: round; }
@@ -15,4 +15,6 @@ path { fill: none; stroke-width: 3; stroke-linecap: round; stroke-linejoin: roun
 .solid { fill: var(--person); }
 .pull { stroke: var(--person); }
 .dial { stroke: var(--ink); }
+.mystery { stroke: var(--ink); stroke-width: 2; stroke-dasharray: 0 6; opacity: 0.5; }
+.doubt { fill: var(--ink); opacity: 0.12; }
 .gap { stroke: var(--wrong); }

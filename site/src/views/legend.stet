@@ -17,6 +17,12 @@ pub view Legend() {
       <path class="dial" d="M2 26h18M20 4h18"/>
       <path class="pull" d="M20 26V5m-4 5l4-5 4 5"/>
     </Entry>
+    <Entry words="A dotted line leads to a reading that your notes don’t explain yet.">
+      <path class="mystery" d="M3 24L38 6"/>
+    </Entry>
+    <Entry words="A grey band is where the dial could be, by your notes.">
+      <rect class="doubt" x="2" y="5" width="36" height="20"/>
+    </Entry>
     <Entry words="Your notes miss the next reading by this much.">
       <path class="gap" d="M10 4h18v22"/>
     </Entry>
