@@ -27,6 +27,9 @@ h4 {
 .visit { flex: 1; container-type: inline-size; }
 .visit, .slot { display: flex; flex-direction: column; align-items: center; gap: 0; }
 
+/* A reading's line runs on between the visits, so that two rows of them still group by stretch. */
+.stretch + .stretch .visits { box-shadow: -1px 0 var(--rule); }
+
 /* All that a visit draws is sized to fit in --room, so that it stays clear of its neighbors. */
 .visit > * { --room: 100cqw; --face-size: min(2.4rem, 0.88 * var(--room)); }
 
