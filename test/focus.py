@@ -53,8 +53,6 @@ class Browser:
         self.unread, self.session = b"", {}
         target = self.call("Target.createTarget", url="about:blank")
         self.session = self.call("Target.attachToTarget", flatten=True, **target)
-        self.call("Emulation.setDeviceMetricsOverride",
-                  width=1280, height=800, deviceScaleFactor=1, mobile=False)
 
     def call(self, method, **params):
         command = {"id": 1, "method": method, "params": params, **self.session}
@@ -74,6 +72,10 @@ class Browser:
     def run(self, code):
         reply = self.call("Runtime.evaluate", expression=code, awaitPromise=True, returnByValue=True)
         return reply["result"].get("value")
+
+    def resize(self, width):
+        self.call("Emulation.setDeviceMetricsOverride",
+                  width=width, height=800, deviceScaleFactor=1, mobile=False)
 
     def settle(self):
         self.run("new Promise(requestAnimationFrame)"
@@ -146,7 +148,10 @@ def check(browser, url):
     for number, scheme in enumerate(["light", "dark"], start=1):
         browser.call("Emulation.setEmulatedMedia",
                      features=[{"name": "prefers-color-scheme", "value": scheme}])
+        browser.resize(390)
         browser.open(f"{url}/?case=mild-{number}")
+        unmarked[f"a phone, {scheme}"] = unmarked_stops(browser, ["Mon", "Fri"])
+        browser.resize(1280)
         unmarked[f"a blank case, {scheme}"] = unmarked_stops(
             browser, ["Monday afternoon, 1st visit", "Hint"])
         while browser.run("document.querySelector('#finale') == null"):
