@@ -65,6 +65,7 @@ The rules are in site/src/rules, which has no vars or views. Rule 2 is kept by t
 - The replay and the totals at the end.
 - That a damaged entry costs no other case its notes, and that tabs don't overwrite each other's work, even one that missed a save.
 - That every stop of the Tab key shows the focus, in light and dark (test/focus.py).
+- That no visit overlaps another, and each is under its column and at least 24 pixels each way. That's measured in Chromium, on three busy cases at 13 widths from 360 pixels up. The day buttons are tried there too.
 - The words of hints, the charts, undo, and all else that the page draws or does.
 
 ## Stet's parts
