@@ -12,14 +12,18 @@ pub fn summarize(notes: Notebook, person: Person, headcount: Size) -> Summary {
   require person < headcount
 
   // It says only what follows from the marks, and leaves none of that out.
-  claim every range: Range { result.admits(range) == leave_open(notes.marks, person, range) }
+  claim every range: Range {
+    result.admits(range) == leave_open(notes.marks, person, range)
+  }
 
   // It's only open while the marks leave a choice, and then each limit goes by its own marks.
   claim if result is :open(low, high) {
     low.sums_up(notes.marks, Limit { person, end: :low })
       and high.sums_up(notes.marks, Limit { person, end: :high })
       and every range: Range {
-        if result.admits(range) { any other: Range { other != range and result.admits(other) } }
+        if result.admits(range) {
+          any other: Range { other != range and result.admits(other) }
+        }
       }
   }
 
