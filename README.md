@@ -13,14 +13,27 @@ It's written in Stet, whose pages are experimental.
 - Press a degree to mark a suspect's limit. **At least** and **At most** record what you only half know.
 - The words beside a suspect say only what follows from your marks. They're "range unknown" with no marks, and "22° to 24°" once the marks settle both limits. Otherwise they name just the limits that you've marked, each by its own marks, as in "lowest 19–21°, highest 23° or more". Marks that leave a limit one value give that value, so "at least 28°" reads "28°".
 - Press the names under a chart in the order that they came, or press a visit to pick someone.
-- Each day's chart draws the dial's path from your notes, and says where they miss a reading. A key follows Friday.
+- Each day's chart draws the dial's path from your notes, and says where they miss a reading. A key follows Friday, or comes below the suspects wherever the days slide sideways.
 - Each visit stands under its own column of the chart. In any window from 360 pixels wide, none overlaps another. On a busy day they shrink, and if that would make them hard to press, every second one stands a row lower.
-- In a narrow window the days slide sideways, under five buttons, Mon to Fri. Pressing one brings its day into view, and leaves the notes, Undo and an open hint alone. The marked button is that of the day that shows most, however it got there. None is marked if the key leaves less than half of Friday showing.
-- **Hint** finds a mistake if there is one, or else the next thing that follows from your notes. No case needs a guess.
+- In a narrow window the days slide sideways, under five buttons, Mon to Fri. Pressing one brings its day into view, and leaves the notes, Undo and an open hint alone. The marked button is that of the day that shows most, however it got there.
+- **Hint** finds a mistake if there is one, or else the next thing that follows from your notes. No case needs a guess. If several people passed and only one order can end at the reading, a hint about a limit names that order.
 - **Start over** doesn't ask first, since it can be undone.
 - The ending blames just those who turned the dial farthest, as in "But mostly Ben, Finn and Gus". If everyone ties, all are equally to blame.
 - There are four levels, with three to six suspects. The address names the case, and always the same one, so you can send it to a friend. The browser keeps your notes on the last 200 cases that you played, so the 201st pushes out the one played longest ago, finished or not. Saved notes that can't be read, or that no player could have written, are ignored, and the other cases keep theirs. A browser that's killed can lose its last minute of saves.
 - Tabs share their notes. **Undo** and **Redo** work while the open case's notes are as this tab's last move left them, and a hint shows only for the notes that it was asked about.
+
+### The working behind a hint
+
+- After **Tell me**, **Why?** opens and closes the working. A hint about a mistake has none. The working goes when its hint does, and each hint starts with it closed.
+- It accounts for every order that the witnesses allow in the hint's stretch, exactly once. It says only what follows from your marks and that stretch, whatever visits you've filled in.
+- Its heading counts the orders that can end at the reading. Three groups of lines follow, each in the suspects' order:
+  1. Each order that can end at the reading, with just the temperatures that lie on a way to it. For a hint about a limit, it adds just the values that the order leaves for that limit.
+  2. One line for each person who can't bear the reading and comes last in two or more orders, with all that they might bear.
+  3. Each other order, with all that your marks allow after each visitor.
+- Pressing a line of group 1 or 3 marks it, brings its day into view, and shows that order in the stretch's visits and chart, under "Just looking". That stretch's visits and names can't be pressed meanwhile, and a miss begins "That way,". Pressing the same line, closing the working or losing the hint puts your own visits back.
+- Looking never changes your notes, Undo, what's saved or the count of readings explained, and never solves a case. **Put it in my notes** writes what the hint said, whatever you're looking at.
+- A long working scrolls in its own box. At 390 by 844 pixels and at 1366 by 800, a pressed line is in view along with its stretch's chart and visits.
+- All of it works by keyboard, and the focus isn't lost when the working goes.
 
 ## The rules
 
