@@ -18,8 +18,11 @@ aside {
   border-radius: 0.75rem;
 }
 
-/* week.css makes the days slide sideways at the same width. */
+.last-key { display: none; }
+
+/* At the same width, week.css makes the days slide sideways, and hides the key that follows them. */
 @media (width < 52rem) {
   main { grid-template-columns: minmax(0, 1fr); gap: 0.6rem; padding: 0.6rem; }
   aside { position: static; max-height: none; }
+  .last-key { display: block; }
 }

@@ -3,6 +3,7 @@ import widgets/tooltips { Tooltips }
 import ./game
 import ./views/finale { Finale }
 import ./views/hint_box { HintBox }
+import ./views/legend { Legend }
 import ./views/masthead { Masthead }
 import ./views/suspects { Suspects }
 import ./views/toolbar { Toolbar }
@@ -39,4 +40,5 @@ view Case() {
   if game.is_solved { <Finale/> }
   <Week/>
   <aside><HintBox/><Suspects/></aside>
+  <Legend class="last-key"/>
 }

@@ -1,5 +1,5 @@
-pub view Legend() {
-  <div class="legend">
+pub view Legend(...div) {
+  <div class="legend" ...>
     <h3>"Reading the charts"</h3>
     <Entry words="A reading. The dial really stood here.">
       <rect class="reading" x="4" y="4" width="32" height="22" rx="11"/>

@@ -25,6 +25,9 @@
 
   .week > :global(*) { scroll-snap-align: center; }
 
+  /* Every day would be as tall as the key. */
+  .key { display: none; }
+
   .day-buttons {
     display: flex;
     width: 100%;

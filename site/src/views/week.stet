@@ -1,4 +1,5 @@
-// The five days and the key. Where they slide sideways, a row of buttons goes from day to day.
+// The five days and the key. Where the days slide sideways, a row of buttons goes from one to
+// another, and app.stet has the key.
 import page
 import ../rules/level { days_in_week }
 import ../wording { day_names }
@@ -25,14 +26,14 @@ pub view Week() {
   </div>
   <section class="week" aria-label="The week" on.scroll={@in_view = day_in_view()}>
     for day in 0..days_in_week { <Day day={day}/> }
-    <Legend/>
+    <Legend class="key"/>
   </section>
 }
 
-// The day that shows most. Returns none if that's less than half, as it is behind the key.
+// The day that shows most. Returns none if the week isn't drawn.
 fn day_in_view() -> Size? {
   week = try page.rect(".week")
-  var found: Size? = none, most = 0.5
+  var found: Size? = none, most = 0.0
   for day in 0..days_in_week {
     card = try page.rect("#day-{day}")
     showing = (min(card.x + card.width, week.x + week.width) - max(card.x, week.x)) / card.width

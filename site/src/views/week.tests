@@ -76,13 +76,36 @@ test "a hint marks its day, and the buttons leave the hint, the notes and Undo a
   expect tab.texts(css("#day-1 .name")) == ["1st", "Finn", "Cleo", "2nd"]
 }
 
-test "the key marks no day, and a new case starts on Monday" {
+test "the sliding row ends with Friday, and a new case starts on Monday" {
   set_time_limit(120s)
-  tab = open_at(390)
+  tab = open_at(each(390, 831))
   tab.scroll_by(css(".week"), 5000.0, 0.0)
-  expect becomes_true(10s, () => marked(tab).is_empty())
+  expect comes_to(tab, 4)
   tab.click("Next case")
   expect comes_to(tab, 0)
+}
+
+test "the key is below the suspects where the days slide, and follows Friday elsewhere" {
+  set_time_limit(120s)
+  tab = open_at(390)
+  for (width, above) in [(390, ".suspects"), (831, ".suspects"), (832, "#day-4")] {
+    tab.resize(width, 800)
+    (before, key) = (tab.bounding_box(css(above)), tab.bounding_box(css(".legend")))
+    expect key.x == before.x and 0.0 < key.y - (before.y + before.height) < 20.0
+  }
+
+  tab.resize(1366, 800)
+  (friday, key) = (tab.bounding_box(css("#day-4")), tab.bounding_box(css(".legend")))
+  expect key.y == friday.y and 0.0 < key.x - (friday.x + friday.width) < 20.0
+}
+
+test "on a phone, the days are no taller than the fullest one needs" {
+  set_time_limit(120s)
+  tab = open_at(390)
+  card = tab.bounding_box(css("#day-0"))
+  lowest = tab.bounding_boxes(css(".stretch")).map(box => box.y + box.height).max()
+    else panic("no stretch")
+  expect card.y + card.height - lowest < 16.0
 }
 
 test "a wide window has no day buttons, and they're right again once it narrows" {
