@@ -155,7 +155,7 @@ def check(browser, url):
         unmarked[f"a blank case, {scheme}"] = unmarked_stops(
             browser, ["Monday afternoon, 1st visit", "Hint"])
         while browser.run("document.querySelector('#finale') == null"):
-            browser.click(".hint-box button")
+            browser.click("#hint-button")
         unmarked[f"a solved case, {scheme}"] = unmarked_stops(browser, ["Undo", "Replay the week"])
         browser.click(".masthead button")
         unmarked[f"the help, {scheme}"] = unmarked_stops(browser, ["To the case"])

@@ -43,6 +43,7 @@ pub live can_redo = @is_as_left and @history.can_redo()
 // The case and the notes for which a hint has been asked since the last move.
 var hinted: Entry? = none
 pub live hint = if @hinted == @open_entry { next_hint(@puzzle, @notes) } else { none }
+pub live hint_working = @hint?.working(@puzzle.clues, @known)
 
 // The address always names the case, so that it can be sent to a friend.
 task name_case_in_address {

@@ -102,7 +102,7 @@ test "a tab only ever shows the hint that it last asked for" {
       2..=3 => press_a_degree(tab, edit rng)
       else => {
         if tab.count(css("#hint")) == 0 { told[player].clear() }
-        tab.click(css(".hint-box button"))
+        tab.click(css("#hint-button"))
         told[player].append(tab.texts(css("#hint")))
       }
     }
@@ -133,7 +133,7 @@ fn make(move: Move, tab: BrowserTab) {
       tab.click("Monday afternoon, 2nd visit")
       tab.click(role(:option, "Eva"))
     }
-    :hint => tab.click(css(".hint-box button"))
+    :hint => tab.click(css("#hint-button"))
     :start_over => tab.click("Start over")
     :undo => tab.press("ctrl+z")
     :redo => tab.press("ctrl+shift+z")

@@ -1,9 +1,11 @@
 // The next thing that a player could work out from their own notes.
 import ./bounds { Bounds, admits_all }
+import ./clues { Clue }
 import ./dial { Limit, Lineup, Person, Range, all_limits }
 import ./notebook { Mark, Notebook, leave_open }
 import ./puzzle { Puzzle }
 import ./solver { Lead }
+import ./working { Working }
 
 pub type Hint =
   | wrong_mark(Mark)
@@ -141,6 +143,15 @@ pub fn Hint.stretch(self) -> Size? {
   match self {
     :wrong_mark(_) => none
     :wrong_visit(stretch, _, _) | :limit(stretch, _) | :order(stretch, _) => stretch
+  }
+}
+
+// Returns none for a hint about a mistake.
+pub fn Hint.working(self, clues: [Clue], known: [Bounds]) -> Working? {
+  match self {
+    :wrong_mark(_) | :wrong_visit(_, _, _) => none
+    :limit(stretch, mark) => Working(clues[stretch], known, mark.limit)
+    :order(stretch, _) => Working(clues[stretch], known, none)
   }
 }
 

@@ -4,6 +4,7 @@ import ../game
 import ../rules/hints { Hint }
 import ../rules/notebook { Mark }
 import ../wording { ordinals, stretch_name }
+import ./why { Why }
 
 pub view HintBox() {
   var is_spelled_out = false
@@ -36,7 +37,7 @@ pub view HintBox() {
       <span id="progress">"{@explained} of {game.traces.size} readings explained"</span>
       <progress max={game.traces.size} value={@explained}></progress>
     </label>
-    <button disabled={game.is_solved} on.click={go_on()}>
+    <button id="hint-button" disabled={game.is_solved} on.click={go_on()}>
       <Icon name={icons.lightbulb}/>{@label}
     </button>
     <div class="words" aria-live="polite">
@@ -46,6 +47,7 @@ pub view HintBox() {
         </p>
       }
     </div>
+    if @is_spelled_out and game.hint_working is some(working) { <Why working={working}/> }
   </section>
 }
 

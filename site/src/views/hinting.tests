@@ -1,0 +1,30 @@
+// Ways to reach a hint and its working, for other tests to share.
+import json
+import test_tabs { BrowserTab, css, open_tab }
+import ../rules/casebook { Casebook, Entry }
+import ../rules/hints { next_hint }
+import ../rules/level { CaseId }
+import ../rules/notebook { Notebook }
+import ../rules/setter { set_case }
+
+// Opens a case with its earlier hints in the notes, and has this one spelled out. The first is 1.
+pub fn told_hint(code: Str, number: Int) -> BrowserTab {
+  id = CaseId.parse(code) else panic("no such case")
+  puzzle = set_case(id)
+  var notes = Notebook.blank(puzzle)
+  for _ in 1..number {
+    hint = next_hint(puzzle, notes) else panic("the case has too few hints")
+    hint.apply(edit notes)
+  }
+
+  tab = open_tab("/?case={code}")
+  tab.store(:local, "casebook", json.encode(Casebook { entries: [Entry { id, notes }] }))
+  tab.click("Hint")
+  tab.click("Tell me")
+  tab
+}
+
+// The working's heading, and then its lines.
+pub fn working_shown(tab: BrowserTab) -> List<Text> {
+  tab.texts(css("#working-heading, #working li"))
+}

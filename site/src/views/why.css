@@ -1,0 +1,27 @@
+.why {
+  grid-column: 1 / -1;
+  display: grid;
+  grid-template-columns: auto 1fr;
+  align-items: center;
+  gap: 0.4rem 0.7rem;
+  margin-top: 0.5rem;
+}
+
+h3 { margin: 0; font: 700 0.85rem var(--font-sans); }
+
+ul {
+  grid-column: 1 / -1;
+  max-height: 13.5rem;
+  margin: 0;
+  padding: 0;
+  overflow-y: auto;
+  border-radius: 0.5rem;
+  background: var(--paper);
+  font-size: 0.85rem;
+  line-height: 1.15rem;
+  list-style: none;
+}
+
+li { margin: 0; padding: 0.35rem 0.6rem; }
+li + li { border-top: 1px solid var(--rule); }
+.fit { color: var(--right); font-weight: 600; }
