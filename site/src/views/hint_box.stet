@@ -1,6 +1,7 @@
 // A hint comes in two parts: where to look, and then what's to be found there.
 import icons { Icon }
 import ../game
+import ../rules/dial { Lineup }
 import ../rules/hints { Hint }
 import ../rules/notebook { Mark }
 import ../wording { ordinals, stretch_name }
@@ -69,11 +70,13 @@ fn spell_out(hint: Hint) -> Text {
     :wrong_visit(stretch, turn, person) =>
       "{game.name(person)} didn’t come {ordinals[turn]} on {named(stretch)}."
     :limit(stretch, mark) => "{movement(stretch)} {reason(stretch, mark)}"
-    :order(stretch, lineup) => {
-      names = lineup.map(person => game.name(person)).join(", then ")
-      "{movement(stretch)} With your notes, it can only have been {names}."
-    }
+    :order(stretch, lineup) => "{movement(stretch)} {only_order(lineup)}."
   }
+}
+
+fn only_order(lineup: Lineup) -> Text {
+  names = lineup.map(person => game.name(person)).join(", then ")
+  "With your notes, it can only have been {names}"
 }
 
 fn movement(stretch: Size) -> Text {
@@ -92,6 +95,10 @@ fn reason(stretch: Size, mark: Mark) -> Text {
     }
 
     return "Only {game.name(person)} passed, {so} {game.mark_text(mark)}."
+  }
+
+  if game.hint_working is some(working) and working.fits is [only] and only.order.size > 1 {
+    return "{only_order(only.order)}, so {game.mark_text(mark)}."
   }
 
   "With your notes, no order of visits does that unless {game.mark_text(mark)}."

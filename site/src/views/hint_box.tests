@@ -7,6 +7,8 @@ import ../rules/level { CaseId }
 import ../rules/notebook { Notebook }
 import ../rules/sample { players_notes }
 import ../rules/setter { set_case }
+import ../rules/solver { Lead }
+import ./hinting { told_hint }
 
 with test_tabs
 
@@ -79,6 +81,14 @@ test "an order hint names the visitors as they came" {
     )
 }
 
+test "a hint about a limit names the order, if only one can end at the reading" {
+  (number, ending) = each(
+    (4, "With your notes, no order of visits does that unless Ada’s highest is at most 24°."),
+    (6, "With your notes, it can only have been Ada, then Eva, so Eva’s lowest is exactly 25°."),
+  )
+  expect told_hint("mild-1", number).texts(css("#hint"))[0].ends_with("°. {ending}")
+}
+
 // That Finn left 23° alone only shows that his lowest is at most 23°.
 test "a hint about a lone visitor says when it leans on the player's notes" {
   tab = open_tab("/?case=mild-5")
@@ -142,8 +152,12 @@ test "the page words each hint truly, from a player's mistaken notes to the end 
         (time, clue, name) =
           (three_stretch_week[stretch], puzzle.clues[stretch], names[mark.limit.person])
         is_alone = notes.visits[stretch] == [some(mark.limit.person)]
+        possible = Lead(clue, names.size).candidates(notes.known(names.size))
         why = if is_alone {
           "Only {name} passed, so"
+        } else if clue.given.size > 1 and possible.size == 1 {
+          order = puzzle.answer.lineups[stretch].map(person => names[person]).join(", then ")
+          "With your notes, it can only have been {order}, so"
         } else {
           "With your notes, no order of visits does that unless"
         }
