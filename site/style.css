@@ -12,6 +12,7 @@
   --ink: light-dark(#2b2622, #f1ebdf);
   --wall: #153f3f;
   --brass: #e5b95c;
+  --looking: light-dark(#4a45a8, #b3b0ff);
   --right: light-dark(#1d7440, #72d398);
   --wrong: light-dark(#c2271d, #ff8d82);
 }

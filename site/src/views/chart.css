@@ -18,6 +18,7 @@ text { text-anchor: middle; dominant-baseline: central; }
   opacity: 0.5;
 }
 
+.looking { stroke: var(--looking); stroke-width: 2; stroke-dasharray: 6 4; }
 .vacancy { stroke: var(--ink); stroke-dasharray: 3 4; opacity: 0.18; }
 .doubt { fill: var(--ink); opacity: 0.08; }
 .dial { stroke: var(--ink); stroke-width: 2.5; stroke-linecap: round; }

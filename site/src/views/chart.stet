@@ -6,7 +6,8 @@ import ../rules/dial { Degrees, End, dial_max, dial_min }
 import ../rules/trace { Trace }
 import ./plot { Lane, y }
 
-pub view Chart(day_name: Str, clues: List<Clue>, traces: List<Trace>) {
+// The stretch that's `looked_at` counts from this day's first, and may be on another day.
+pub view Chart(day_name: Str, clues: List<Clue>, traces: List<Trace>, looked_at: Int?) {
   live lanes = plot.lanes(clues.map(clue => clue.given.size))
   live later_readings = clues.map(clue => "{clue.after}°").join(", ")
 
@@ -18,6 +19,9 @@ pub view Chart(day_name: Str, clues: List<Clue>, traces: List<Trace>) {
   >
     <Grid/>
     for i, lane in @lanes key i {
+      if looked_at == i {
+        <path class="looking" d="M{lane.from} {plot.height}V4H{lane.to}V{plot.height}"/>
+      }
       <Struggle lane={lane} clue={clues[i]} followed={traces[i]}/>
     }
     <Reading x={plot.left} degrees={clues[0].before}/>

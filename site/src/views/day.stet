@@ -1,5 +1,6 @@
 // One day's card: its chart, and under that the visits between each pair of readings.
 import ../game
+import ../inquiry
 import ../wording { day_names, span_text, time_of_day }
 import ./chart { Chart }
 import ./stretch { Stretch }
@@ -13,7 +14,8 @@ pub view Day(day: Size) {
     <Chart
       day_name={day_names[day]}
       clues={game.puzzle.clues[@first..@end]}
-      traces={game.traces[@first..@end]}
+      traces={inquiry.traces[@first..@end]}
+      looked_at={inquiry.stretch.map(stretch => stretch - @first)}
     />
     <div class="stretches">
       for stretch in @first..@end { <Stretch stretch={stretch}/> }
@@ -29,9 +31,10 @@ pub view Day(day: Size) {
 fn objection(stretch: Size) -> Text? {
   time = time_of_day(game.id.level, stretch)
   reading = game.puzzle.clues[stretch].after
-  match game.traces[stretch].verdict {
+  grounds = if inquiry.stretch == stretch { "That way," } else { "By your notes" }
+  match inquiry.traces[stretch].verdict {
     :misses(ending) =>
-      "By your notes this {time} ends at {span_text(ending)}, but the reading is {reading}°."
+      "{grounds} this {time} ends at {span_text(ending)}, but the reading is {reading}°."
     :leaves_out(person) => "{game.name(person)} was seen this {time}, but isn’t in your order."
     :fits | :undecided => none
   }

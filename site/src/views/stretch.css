@@ -10,6 +10,21 @@
 .clashes { background: color-mix(in srgb, var(--wrong) 12%, transparent); }
 .hinted { box-shadow: inset 0 0 0 3px var(--brass); }
 
+.looking {
+  --stripe: color-mix(in srgb, var(--looking) 9%, transparent);
+  box-shadow: inset 0 0 0 2px var(--looking);
+  background-image: repeating-linear-gradient(135deg, var(--stripe) 0 5px, transparent 5px 10px);
+}
+
+.just-looking {
+  margin: -0.3rem 0 0.2rem;
+  border-radius: 0.5rem 0.5rem 0 0;
+  background: var(--looking);
+  color: var(--paper);
+  font: 700 min(0.75rem, 3.4cqw) / 1rem var(--font-sans);
+  text-align: center;
+}
+
 h4 {
   display: flex;
   align-items: center;
@@ -54,6 +69,7 @@ h4 {
   cursor: pointer;
 }
 
+.slot:disabled { opacity: 1; cursor: default; }
 .slot::after { content: none; }
 
 /* The look shows a select's focus on its border, which a slot doesn't have. */
@@ -129,3 +145,4 @@ h4 {
 }
 
 .sightings [aria-pressed="true"] { background: none; color: var(--person); }
+.sightings button:disabled { cursor: default; }

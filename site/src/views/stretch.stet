@@ -2,40 +2,48 @@
 import icons { Icon }
 import widgets/menus
 import ../game
+import ../inquiry
 import ../rules/dial { Person }
 import ../wording { ordinals, stretch_name, time_of_day }
 import ./face { Face }
 
 pub view Stretch(stretch: Size) {
   live clue = game.puzzle.clues[stretch]
-  live verdict = game.traces[stretch].verdict
+  live is_looking = inquiry.stretch == stretch
+  live visits = inquiry.traces[stretch].steps.map(step => step.visitor)
+  live verdict = inquiry.traces[stretch].verdict
+
+  // Only the player's own notes can explain a reading.
+  live is_explained = @verdict == :fits and not @is_looking
 
   <div
     class="stretch"
     id="stretch-{stretch}"
     role="group"
     class.hinted={game.hint is some(hint) and hint.stretch() == stretch}
-    class.fits={@verdict == :fits}
+    class.looking={@is_looking}
+    class.fits={@is_explained}
     class.clashes={@verdict is :misses(_) | :leaves_out(_)}
     aria-label={stretch_name(game.id.level, stretch)}
     style.flex="{@clue.given.size + 1} 1 0"
   >
+    if @is_looking { <p class="just-looking">"Just looking"</p> }
     <div class="visits">
       for turn, given in @clue.given key turn {
         if given is some(person) {
           <GivenVisit person={person}/>
         } else {
-          <OpenVisit stretch={stretch} turn={turn}/>
+          <OpenVisit stretch={stretch} turn={turn} visitor={@visits[turn]} disabled={@is_looking}/>
         }
       }
     </div>
     <h4>
-      if @verdict == :fits {
+      if @is_explained {
         <Icon name={icons.check}/> <span class="sr-only">"Explained: "</span>
       }
       {time_of_day(game.id.level, stretch)}
     </h4>
-    <Sightings stretch={stretch}/>
+    <Sightings stretch={stretch} visits={@visits} disabled={@is_looking}/>
   </div>
 }
 
@@ -49,14 +57,13 @@ view GivenVisit(person: Person) {
   </div>
 }
 
-view OpenVisit(stretch: Size, turn: Size) {
-  live visitor = game.notes.visits[stretch][turn]
+view OpenVisit(stretch: Size, turn: Size, visitor: Person?, disabled: Bool) {
   live title = "{stretch_name(game.id.level, stretch)}, {ordinals[turn]} visit"
 
-  <div class="visit person-{@visitor else 0}" class.vacant={@visitor is none}>
-    <menus.Select class="plain slot" aria-label={@title} popup_label={@title}>
+  <div class="visit person-{visitor else 0}" class.vacant={visitor is none}>
+    <menus.Select class="plain slot" aria-label={@title} popup_label={@title} disabled={disabled}>
       view label() {
-        if @visitor is some(person) {
+        if visitor is some(person) {
           <Face coworker={game.coworkers[person]}/>
           <span class="name">{game.name(person)}</span>
         } else {
@@ -65,20 +72,20 @@ view OpenVisit(stretch: Size, turn: Size) {
         }
       }
       for person in game.puzzle.clues[stretch].choices(game.puzzle.headcount()) {
-        <menus.Option selected={@visitor == person} on.click={game.place(stretch, turn, person)}>
+        <menus.Option selected={visitor == person} on.click={game.place(stretch, turn, person)}>
           <span class="choice person-{person}">
             <Face coworker={game.coworkers[person]}/>{game.name(person)}
           </span>
         </menus.Option>
       }
-      <menus.Option selected={@visitor is none} on.click={game.place(stretch, turn, none)}>
+      <menus.Option selected={visitor is none} on.click={game.place(stretch, turn, none)}>
         "Not sure"
       </menus.Option>
     </menus.Select>
   </div>
 }
 
-view Sightings(stretch: Size) {
+view Sightings(stretch: Size, visits: List<Person?>, disabled: Bool) {
   live clue = game.puzzle.clues[stretch]
 
   <div class="sightings">
@@ -86,7 +93,8 @@ view Sightings(stretch: Size) {
       <button
         class="plain person-{person}"
         aria-label="{game.name(person)}, seen on {stretch_name(game.id.level, stretch)}"
-        aria-pressed={game.notes.visits[stretch].has(person)}
+        aria-pressed={visits.has(person)}
+        disabled={disabled}
         on.click={game.toggle_visitor(stretch, person)}
       >
         {game.name(person)}

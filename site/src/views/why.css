@@ -22,6 +22,15 @@ ul {
   list-style: none;
 }
 
-li { margin: 0; padding: 0.35rem 0.6rem; }
+li { margin: 0; }
 li + li { border-top: 1px solid var(--rule); }
 .fit { color: var(--right); font-weight: 600; }
+.shared { color: var(--muted-foreground); }
+.shared, li button { padding: 0.35rem 0.6rem; }
+
+li button { display: block; width: 100%; border-radius: 0.5rem; text-align: start; cursor: pointer; }
+li button:hover { background: color-mix(in srgb, var(--looking) 10%, transparent); }
+li button[aria-pressed="true"] { background: var(--looking); color: var(--paper); }
+
+/* The box would cut off a ring that stood outside its line. */
+li button:focus-visible { outline: 2px solid currentColor; outline-offset: -4px; }

@@ -22,17 +22,33 @@ pub view Why(working: Working) {
       </h3>
       <ul id="working" aria-labelledby="working-heading">
         for fit in working.fits key fit.order {
-          <li class="fit">"{steps(fit.order, fit.leaves)}{conclusion(working, fit)}"</li>
+          <Line order={fit.order} class="fit">
+            "{steps(fit.order, fit.leaves)}{conclusion(working, fit)}"
+          </Line>
         }
         for shared in working.dead_ends key shared.person {
-          <li>"{dead_end_text(shared)} That misses {working.reading}°."</li>
+          <li class="shared">"{dead_end_text(shared)} That misses {working.reading}°."</li>
         }
         for miss in working.misses key miss.order {
-          <li>"{steps(miss.order, miss.leaves)} That misses {working.reading}°."</li>
+          <Line order={miss.order}>
+            "{steps(miss.order, miss.leaves)} That misses {working.reading}°."
+          </Line>
         }
       </ul>
     }
   </div>
+}
+
+view Line(order: Lineup, children: view(), ...li) {
+  <li ...>
+    <button
+      class="plain"
+      aria-pressed={inquiry.order == order}
+      on.click={inquiry.toggle_order(order)}
+    >
+      children()
+    </button>
+  </li>
 }
 
 fn steps(order: Lineup, leaves: [Span]) -> Text {
