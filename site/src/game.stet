@@ -78,6 +78,10 @@ pub fn toggle_visitor(stretch: Size, person: Person) {
 
 pub fn ask_for_hint() {
   @hinted = @open_entry
+  show_hinted_day()
+}
+
+pub fn show_hinted_day() {
   if @hint is some(hint) and hint.stretch() is some(stretch) {
     Window.scroll_into_view("day-{stretch / @id.level.stretches_a_day}")
   }

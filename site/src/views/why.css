@@ -9,9 +9,10 @@
 
 h3 { margin: 0; font: 700 0.85rem var(--font-sans); }
 
+/* On a phone, it's short enough to show along with the tallest day and the hint's words. */
 ul {
   grid-column: 1 / -1;
-  max-height: 13.5rem;
+  max-height: min(13.5rem, 30dvh);
   margin: 0;
   padding: 0;
   overflow-y: auto;

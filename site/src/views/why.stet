@@ -1,4 +1,5 @@
 // The Why? button, and the working that it opens.
+import page
 import ../game
 import ../inquiry
 import ../rules/bounds { Span }
@@ -9,10 +10,12 @@ import ../wording { span_text }
 pub view Why(working: Working) {
   <div class="why">
     <button
-      id="why"
       class="small"
       aria-expanded={inquiry.is_open}
-      on.click={inquiry.toggle_working()}
+      on.click={
+        inquiry.toggle_working()
+        if inquiry.is_open { Window.scroll_into_view("working") }
+      }
     >
       "Why?"
     </button>
@@ -40,16 +43,32 @@ pub view Why(working: Working) {
 }
 
 view Line(order: Lineup, children: view(), ...li) {
+  live people = order.map(person => "{person}").join("-")
+
+  // On a phone the week is above the working, and a look changes its height. The page scrolls by as
+  // much, so that the line stays under the finger that may press it again.
+  action press() {
+    overlap if running
+
+    before = top_of("#working")
+    inquiry.toggle_order(order)
+    await next_draw()
+    scrolled = top_of("#working") - before - top_of("html")
+    Window.scroll("html", 0, scrolled.round().to_int() else panic("the page has no height"))
+    if inquiry.order == order {
+      Window.scroll_into_view("order-{@people}")
+      game.show_hinted_day()
+    }
+  }
+
   <li ...>
-    <button
-      class="plain"
-      aria-pressed={inquiry.order == order}
-      on.click={inquiry.toggle_order(order)}
-    >
+    <button id="order-{@people}" class="plain" aria-pressed={inquiry.order == order} on.click={press()}>
       children()
     </button>
   </li>
 }
+
+fn top_of(selector: Str) -> F64 { page.rect(selector)?.y else panic("{selector} isn't drawn") }
 
 fn steps(order: Lineup, leaves: [Span]) -> Text {
   said =

@@ -1,0 +1,95 @@
+// What's in view along with the working, which only Chromium can tell.
+import test_tabs { BoundingBox, BrowserTab, becomes_true, css, wait }
+import ./hinting { told_hint }
+
+with test_tabs
+
+const last_line = "#working li:last-child button"
+
+// A scroll is by whole pixels, and a box needn't be.
+fn holds(outer: BoundingBox, inner: BoundingBox) -> Bool {
+  outer.x - 1.0 < inner.x
+    and outer.y - 1.0 < inner.y
+    and inner.x + inner.width < outer.x + outer.width + 1.0
+    and inner.y + inner.height < outer.y + outer.height + 1.0
+}
+
+fn shows_it_all(tab: BrowserTab, width: Int, height: Int) -> Bool {
+  window = BoundingBox { x: 0.0, y: 0.0, width: F64(width), height: F64(height) }
+  becomes_true(10s, () => {
+    line = tab.bounding_box(css(`#working [aria-pressed="true"]`))
+    buttons = [tab.bounding_box("Why?"), tab.bounding_box("Put it in my notes")]
+    week =
+      [".day:has(.looking) .chart", ".stretch.looking"].map(part => tab.bounding_box(css(part)))
+    holds(tab.bounding_box(css("#working")), line)
+      and holds(window, line)
+      and buttons.all(box => holds(window, box) and holds(tab.bounding_box(css("aside")), box))
+      and week.all(box => holds(window, box))
+  })
+}
+
+test "on a phone, a pressed line brings back its day" {
+  set_time_limit(120s)
+  tab = told_hint("heated-1", 22)
+  tab.resize(390, 844)
+  for button in ["Why?", "Fri"] { tab.click(button) }
+  expect becomes_true(10s, () => tab.attribute("Fri", "aria-pressed") == "true")
+  tab.click(css(last_line))
+  expect shows_it_all(tab, 390, 844)
+  expect tab.texts(css(`.day-buttons [aria-pressed="true"]`)) == ["Tue"]
+  expect tab.texts(css("#day-1 .looking .name")) == ["Gus", "Ben", "Finn"]
+}
+
+// Each of these hints is about a day that's as tall as any in its week.
+test "a line stays under the finger, though its look makes the week taller" {
+  set_time_limit(120s)
+  (code, number) = each(("mild-1", 14), ("heated-118", 18))
+  tab = told_hint(code, number)
+  tab.resize(390, 844)
+  tab.scroll_by(css("html"), 0.0, -5000.0)
+  wait(1s)
+  tab.click("Why?")
+  tab.focus(css(last_line))
+  wait(1s)
+  (line, week) = (tab.bounding_box(css(last_line)), tab.bounding_box(css(".week")))
+
+  // Otherwise the page would have to move, to bring the day into view.
+  expect week.y >= 0.0
+  for is_looking in [true, false] {
+    tab.click(css(last_line))
+    wait(1s)
+    expect (tab.bounding_box(css(".week")).height > week.height + 20.0) == is_looking
+    expect (tab.bounding_box(css(last_line)).y - line.y).abs() <= 1.0
+  }
+}
+
+// Heated 118 has the tallest week, and Boiling 232 has long names, and 20 lines on Friday. Its 19th
+// hint has the longest kind of words, and Warm 1's 13th is about the top of Monday.
+test "a pressed line is in view with its chart, its visits and the hint's buttons" {
+  set_time_limit(120s)
+  (code, number) =
+    each(("heated-118", 18), ("boiling-232", 19), ("boiling-232", 28), ("warm-1", 13))
+  tab = told_hint(code, number)
+  tab.click("Why?")
+  for (width, height) in [(390, 844), (1366, 800)] {
+    tab.resize(width, height)
+    for (line, scroll) in [(last_line, 5000.0), ("#working li:first-child button", -5000.0)] {
+      tab.focus(css(line))
+      tab.scroll_by(css("html"), 0.0, scroll)
+      wait(1s)
+      tab.press("enter")
+      expect shows_it_all(tab, width, height) and not tab.overflows_horizontally(css("html"))
+      expect not tab.overflows_horizontally(css(".just-looking"))
+    }
+  }
+}
+
+test "opening the working brings it into view, and a long one scrolls in its own box" {
+  set_time_limit(120s)
+  tab = told_hint("heated-1", 22)
+  tab.resize(390, 844)
+  tab.click("Why?")
+  wait(1s)
+  (box, last) = (tab.bounding_box(css("#working")), tab.bounding_box(css(last_line)))
+  expect box.y + box.height < 845.0 and last.y > box.y + box.height
+}
