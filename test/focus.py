@@ -154,6 +154,12 @@ def check(browser, url):
         browser.resize(1280)
         unmarked[f"a blank case, {scheme}"] = unmarked_stops(
             browser, ["Monday afternoon, 1st visit", "Hint"])
+        for button in ["#hint-button", "#hint-button", ".why button"]:
+            browser.click(button)
+        line = browser.run("document.querySelector('#working button').innerText")
+        unmarked[f"a working, {scheme}"] = unmarked_stops(browser, ["Why?", line])
+        browser.click("#working button")
+        unmarked[f"a pressed line, {scheme}"] = unmarked_stops(browser, [line])
         while browser.run("document.querySelector('#finale') == null"):
             browser.click("#hint-button")
         unmarked[f"a solved case, {scheme}"] = unmarked_stops(browser, ["Undo", "Replay the week"])

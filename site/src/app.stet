@@ -1,6 +1,7 @@
 import widgets/shortcuts { Command }
 import widgets/tooltips { Tooltips }
 import ./game
+import ./inquiry
 import ./views/finale { Finale }
 import ./views/hint_box { HintBox }
 import ./views/legend { Legend }
@@ -21,6 +22,7 @@ view Page() {
 
   <div
     class="page"
+    on.focusin={inquiry.note_focus()}
     on.keydown={match @listener.press(event, commands) {
       some(:undo) => game.undo()
       some(:redo) => game.redo()

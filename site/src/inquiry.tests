@@ -130,3 +130,52 @@ test "a hint that comes back doesn't bring the working or the look with it" {
 
   expect tab.is_visible("Why?") and working_shown(tab).is_empty() and shows_own_visits(tab)
 }
+
+test "the working can be opened, looked through and closed by keyboard" {
+  tab = told_hint("mild-1", 14)
+  tab.focus("Put it in my notes")
+  for key in ["tab", "enter", "tab", "space"] { tab.press(key) }
+  expect marked(tab) == [fitting] and tab.is_focused(fitting)
+  for key in ["tab", "enter"] { tab.press(key) }
+  expect marked(tab) == [missing] and tab.is_focused(missing)
+  for key in ["shift+tab", "shift+tab", "space"] { tab.press(key) }
+  expect shows_own_visits(tab) and working_shown(tab).is_empty() and tab.is_focused("Why?")
+}
+
+test "when the working goes with the focus in it, the Hint button gets it" {
+  set_time_limit(120s)
+  tab = told_hint("mild-1", 13)
+  for button in ["Put it in my notes", "Hint", "Tell me", "Why?", missing] { tab.click(button) }
+  control = each(missing, "Why?")
+  tab.focus(control)
+  if each(true, false) {
+    tab.press("ctrl+z")
+  } else {
+    // A real browser sends this as the player goes to the other tab.
+    tab.fire_event(control, "focusout")
+    open_tab("/?case=mild-1").click("Start over")
+  }
+
+  expect working_shown(tab).is_empty() and tab.is_focused("Hint")
+}
+
+test "if another tab solves the case, the ending gets the focus" {
+  tab = looking_at(missing)
+  other = open_tab("/?case=mild-1")
+  for button in ["Hint", "Tell me", "Put it in my notes"] { other.click(button) }
+  expect tab.is_disabled("Hint") and tab.is_focused(css("#finale"))
+}
+
+test "the working doesn't take the focus from elsewhere as it goes" {
+  tab = looking_at(missing)
+  tab.press_in("Finn, seen on Monday afternoon", "enter")
+  expect working_shown(tab).is_empty() and tab.is_focused("Finn, seen on Monday afternoon")
+}
+
+test "going back to another case leaves the focus on its Hint button" {
+  tab = told_hint("mild-1", 14)
+  for button in ["Next case", "Hint", "Tell me", "Why?"] { tab.click(button) }
+  tab.click(css("#working li:first-child button"))
+  tab.back()
+  expect tab.is_focused("Hint") and shows_own_visits(tab)
+}

@@ -62,7 +62,12 @@ view Line(order: Lineup, children: view(), ...li) {
   }
 
   <li ...>
-    <button id="order-{@people}" class="plain" aria-pressed={inquiry.order == order} on.click={press()}>
+    <button
+      id="order-{@people}"
+      class="plain"
+      aria-pressed={inquiry.order == order}
+      on.click={press()}
+    >
       children()
     </button>
   </li>
