@@ -45,6 +45,7 @@ pub fn Clue.allows(self, lineup: [Person], headcount: Size) -> Bool {
 
 pub fn Clue.lineups(self, headcount: Size) -> List<Lineup> {
   claim every lineup: Lineup { result.has(lineup) == @allows(lineup, headcount) }
+  claim result.all_distinct(lineup => lineup)
 
   sequences(@given.size, headcount).filter(lineup => @allows(lineup, headcount))
 }
@@ -55,6 +56,8 @@ fn sequences(length: Size, headcount: Size) -> List<Lineup> {
     if lineup.size == length and lineup.all(person => person < headcount) { result.has(lineup) }
   }
 
+  claim result.all_distinct(lineup => lineup)
+
   if length == 0 { return [[]] }
   shorter = sequences(length - 1, headcount)
   var found = List<Lineup>()
@@ -64,6 +67,9 @@ fn sequences(length: Size, headcount: Size) -> List<Lineup> {
         if person < headcount { found.has(earlier + [person]) }
       }
     }
+
+    invariant found.all_distinct(lineup => lineup)
+    invariant every lineup in found { shorter[..done].has(lineup[..lineup.size - 1]) }
 
     found.append(continuations(start, headcount))
   }
@@ -81,6 +87,8 @@ fn continuations(start: Lineup, headcount: Size) -> List<Lineup> {
   claim every person: Person {
     if person < headcount { result.has(start + [person]) }
   }
+
+  claim result.size == headcount and every person, lineup in result { lineup == start + [person] }
 
   var found = List<Lineup>()
   for next in 0..headcount { found.push(start + [next]) }
