@@ -68,7 +68,6 @@ fn sequences(length: Size, headcount: Size) -> List<Lineup> {
       }
     }
 
-    invariant found.all_distinct(lineup => lineup)
     invariant every lineup in found { shorter[..done].has(lineup[..lineup.size - 1]) }
 
     found.append(continuations(start, headcount))

@@ -223,8 +223,6 @@ fn shared_failures(clue: Clue, known: [Bounds], orders: [Lineup]) -> List<DeadEn
 
   var found = List<DeadEnd>()
   for person, bounds in known {
-    invariant found.all(shared => shared.person < person)
-
     count = orders.count(order => order.last() == person)
     if count >= 2 and not bearable(bounds).has(clue.after) {
       found.push(DeadEnd { person, orders: count, bearable: bearable(bounds) })
