@@ -35,3 +35,31 @@ test "from any player's notes, hints clear the mistakes and then lead to the ans
 
   expect notes.solves(puzzle) and next_hint(puzzle, notes) is none
 }
+
+test "each hint's working leads to what the hint says, and a mistake has none" (
+  id: CaseId,
+  seed: u32,
+) {
+  set_time_limit(120s)
+  puzzle = set_case(id)
+  var notes = players_notes(puzzle, seed)
+  while next_hint(puzzle, notes) is some(hint) {
+    match (hint, hint.working(puzzle.clues, notes.known(puzzle.headcount()))) {
+      (:order(_, lineup), some(shown)) => {
+        expect shown.fits.map(fit => copy fit.order) == [lineup] and shown.limit is none
+      }
+      (:limit(stretch, mark), some(shown)) => {
+        expect shown.limit == mark.limit
+        expect shown.fits.any(fit => fit.order == puzzle.answer.lineups[stretch])
+        for fit in shown.fits {
+          expect fit.values is some(values)
+            and mark.span().has(values.least)
+            and mark.span().has(values.most)
+        }
+      }
+      (_, shown) => expect shown is none and hint is :wrong_mark(_) | :wrong_visit(_, _, _)
+    }
+
+    hint.apply(edit notes)
+  }
+}
