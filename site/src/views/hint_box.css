@@ -1,7 +1,8 @@
 .hint-box { display: grid; grid-template-columns: 1fr auto; align-items: center; column-gap: 1rem; }
+.open { background: color-mix(in srgb, var(--brass) 25%, var(--paper)); }
 
-/* In the dark, the usual focus ring is too close to this background. */
-.open { --ring: var(--ink); background: color-mix(in srgb, var(--brass) 25%, var(--paper)); }
+/* In the dark, the usual focus ring is too close to that background. */
+.open :global(button) { --ring: var(--ink); }
 
 label { gap: 0.25rem; font-size: 0.85rem; }
 progress { width: 100%; }
