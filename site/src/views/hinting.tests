@@ -1,6 +1,6 @@
 // Ways to reach a hint and its working, for other tests to share.
 import json
-import test_tabs { BrowserTab, css, open_tab }
+import test_tabs { BrowserTab, css, open_blank_tab }
 import ../rules/casebook { Casebook, Entry }
 import ../rules/hints { next_hint }
 import ../rules/level { CaseId }
@@ -8,7 +8,7 @@ import ../rules/notebook { Notebook }
 import ../rules/setter { set_case }
 
 // Opens a case with its earlier hints in the notes, and has this one spelled out. The first is 1.
-pub fn told_hint(code: Str, number: Int) -> BrowserTab {
+pub fn told_hint(code: Str, number: Int, has_touch: Bool = false) -> BrowserTab {
   id = CaseId.parse(code) else panic("no such case")
   puzzle = set_case(id)
   var notes = Notebook.blank(puzzle)
@@ -17,7 +17,9 @@ pub fn told_hint(code: Str, number: Int) -> BrowserTab {
     hint.apply(edit notes)
   }
 
-  tab = open_tab("/?case={code}")
+  tab = open_blank_tab()
+  if has_touch { tab.add_touch_screen() }
+  tab.visit("/?case={code}")
   tab.store(:local, "casebook", json.encode(Casebook { entries: [Entry { id, notes }] }))
   tab.click("Hint")
   tab.click("Tell me")

@@ -63,24 +63,25 @@ test "a line stays under the finger, though its look makes the week taller" {
   }
 }
 
-// Heated 118 has the tallest week, and Boiling 232 has long names, and 20 lines on Friday. Its 19th
-// hint has the longest kind of words, and Warm 1's 13th is about the top of Monday.
+// Heated 118 has nine visits on the hint's day. Boiling 232's 19th hint has long words, and its
+// 28th has 20 lines about Friday. Warm 1's is about Monday.
 test "a pressed line is in view with its chart, its visits and the hint's buttons" {
   set_time_limit(120s)
   (code, number) =
     each(("heated-118", 18), ("boiling-232", 19), ("boiling-232", 28), ("warm-1", 13))
-  tab = told_hint(code, number)
+
+  // A touch screen has taller buttons.
+  (width, height, has_touch) = each((390, 844, true), (1366, 800, false))
+  tab = told_hint(code, number, has_touch: has_touch)
+  tab.resize(width, height)
   tab.click("Why?")
-  for (width, height) in [(390, 844), (1366, 800)] {
-    tab.resize(width, height)
-    for (line, scroll) in [(last_line, 5000.0), ("#working li:first-child button", -5000.0)] {
-      tab.focus(css(line))
-      tab.scroll_by(css("html"), 0.0, scroll)
-      wait(1s)
-      tab.press("enter")
-      expect shows_it_all(tab, width, height) and not tab.overflows_horizontally(css("html"))
-      expect not tab.overflows_horizontally(css(".just-looking"))
-    }
+  for (line, scroll) in [(last_line, 5000.0), ("#working li:first-child button", -5000.0)] {
+    tab.focus(css(line))
+    tab.scroll_by(css("html"), 0.0, scroll)
+    wait(1s)
+    tab.press("enter")
+    expect shows_it_all(tab, width, height) and not tab.overflows_horizontally(css("html"))
+    expect not tab.overflows_horizontally(css(".just-looking"))
   }
 }
 

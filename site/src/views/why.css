@@ -9,10 +9,9 @@
 
 h3 { margin: 0; font: 700 0.85rem var(--font-sans); }
 
-/* On a phone, it's short enough to show along with the tallest day and the hint's words. */
 ul {
   grid-column: 1 / -1;
-  max-height: min(13.5rem, 30dvh);
+  max-height: 13.5rem;
   margin: 0;
   padding: 0;
   overflow-y: auto;
@@ -35,3 +34,8 @@ li button[aria-pressed="true"] { background: var(--looking); color: var(--paper)
 
 /* The box would cut off a ring that stood outside its line. */
 li button:focus-visible { outline: 2px solid currentColor; outline-offset: -4px; }
+
+/* Where the week is above the working, this leaves room for the tallest day and the longest hint. */
+@media (width < 52rem) {
+  ul { max-height: clamp(8rem, 100dvh - 42.75rem, 13.5rem); }
+}
