@@ -30,10 +30,10 @@ It's written in Stet, whose pages are experimental.
   1. Each order that can end at the reading, with just the temperatures that lie on a way to it. For a hint about a limit, it adds just the values that the order leaves for that limit.
   2. One line for each person who can't bear the reading and comes last in two or more orders, with all that they might bear.
   3. Each other order, with all that your marks allow after each visitor.
-- Pressing a line of group 1 or 3 marks it, brings its day into view, and shows that order in the stretch's visits and chart, under "Just looking". That stretch's visits and names can't be pressed meanwhile, and a miss begins "That way,". Pressing the same line, closing the working or losing the hint puts your own visits back.
+- Pressing a line of group 1 or 3 marks it, brings its day into view, and shows that order in the stretch's visits and chart, under "Just looking". That stretch's visits and names can't be pressed meanwhile, it isn't ticked as explained, and a miss begins "That way,". Pressing the same line, closing the working or losing the hint puts your own visits back.
 - Looking never changes your notes, Undo, what's saved or the count of readings explained, and never solves a case. **Put it in my notes** writes what the hint said, whatever you're looking at.
 - A long working scrolls in its own box. At 390 by 844 pixels and at 1366 by 800, a pressed line is in view along with its stretch's chart and visits.
-- All of it works by keyboard, and the focus isn't lost when the working goes.
+- All of it works by keyboard. If the working goes with the focus in it, the focus moves to **Hint**, or to the ending if the case is solved.
 
 ## The rules
 
@@ -60,6 +60,7 @@ The rules are in site/src/rules, which has no vars or views. Rule 2 is kept by t
 - A case counts as solved just when every visit is right, and the marks leave each person only their real range (notebook.stet).
 - A suspect's summary allows just the ranges that the marks do. It gives a range when they leave only one, and otherwise has just the limits that are marked, each by its own marks (summary.stet). Putting it in words is only tested.
 - A hint points out a mistake just when the notes have one, and it's a real one. Any other hint is true, and follows from the player's marks and the one stretch that it names. Taking a hint writes down what it said, and notes with no mistake still have none (hints.stet). That's what a hint means. Its words are only tested.
+- A working has every order that the witnesses allow in exactly one line, and no other order. Its total, and the count in each shared line, are right. Whatever ranges the marks allow, an order that ends at the reading is in the first group, with its temperatures and its limit among those that its line gives. An order said to miss does miss, and the dial stays within what its line gives (working.stet, clues.stet). That the lines give no more than that is only tested.
 - However the notes are finished, the dial stays inside the path worked out for the chart, a reading called explained is met, and one called missed is missed (trace.stet).
 - Playable notes that are put in the casebook come back unchanged. The other cases keep their notes and their order, and only the one played longest ago is dropped, once there are 200. Whatever the casebook holds, a case opens with playable notes (casebook.stet). Reading it from the browser's text is only tested.
 - A case's code, such as `warm-12`, reads back as the same level and number (level.stet).
@@ -74,6 +75,8 @@ The rules are in site/src/rules, which has no vars or views. Rule 2 is kept by t
 - That the setter soon finds a week that passes, of the size that its level promises, and gives no more visits than it should. The proofs take each stretch's first reading as told, so that it's the one drawn at the end of the stretch before is only tested too.
 - That a link goes on meaning the same case. site/src/published.tests pins the first 300 cases of each level and three late ones (365, 65,537 and 999,999), with their suspects' names, and one saved casebook. A case is set afresh from its link, which has no version, so a change to the setter that alters only other cases would still pass.
 - That there's always a next hint, and that hints lead all the way to the answer, from blank, half-finished or mistaken notes.
+- That each order in a working's first group really can end at the reading, that no line gives a temperature too many, and that the lines are grouped and sorted as above. A slow model checks those by trying every range. That a hint gets the working of its own stretch and limit is only tested too, and so are the working's words.
+- That looking at an order changes nothing else, and where the focus goes. What's in view along with a pressed line is measured in Chromium, on five hints.
 - That a reading gets a verdict whenever the notes settle it.
 - The replay and the totals at the end.
 - That a damaged entry costs no other case its notes, and that tabs don't overwrite each other's work, even one that missed a save.
@@ -88,4 +91,4 @@ The page uses the look, icons, dialog, menus, tooltips, shortcuts, list_keys and
 - extra/sortable orders a full list, but a lineup has empty visits, visits that can't move, and strangers to name.
 - widgets/range_slider always has both ends set, but a limit can be unknown, or only bounded.
 - widgets/tabs shows one panel for a choice that the app keeps, but the days all stay in the page, and the marked button follows their scrolling.
-- extra/data_table, since nothing here is a table. The ranking at the end is a bar chart.
+- extra/data_table, since nothing here is a table, and the working's lines are sentences. The ranking at the end is a bar chart.
