@@ -22,6 +22,17 @@ It's written in Stet, whose pages are experimental.
 - There are four levels, with three to six suspects. The address names the case, and always the same one, so you can send it to a friend. The browser keeps your notes on the last 200 cases that you played, so the 201st pushes out the one played longest ago, finished or not. Saved notes that can't be read, or that no player could have written, are ignored, and the other cases keep theirs. A browser that's killed can lose its last minute of saves.
 - Tabs share their notes. **Undo** and **Redo** work while the open case's notes are as this tab's last move left them, and a hint shows only for the notes that it was asked about.
 
+### Crossing off who didn't pass
+
+- A stretch's **1 unseen** or **2 unseen** opens a list, "Who didn’t pass?", of each suspect who is neither seen nor given there. Pressing a name crosses that person off for that stretch, and pressing it again brings them back. It works by keyboard, and from 360 pixels wide.
+- Under the button, the stretch names those crossed off, as in "not Ada, Ben or Gus". The names there and in the list are in the suspects' order.
+- Nobody is ever both crossed off and in a visit of the same stretch. Crossing someone off empties their visit there, and takes them out of that stretch's menus. Bringing them back doesn't refill it.
+- At least as many people stay uncrossed as went unseen. Once just that many are left, their names can't be pressed, and nobody is filled in for you.
+- Crossing off in one stretch changes no other stretch, and no mark on a suspect.
+- It's part of your notes, so it's saved, shared by tabs, undone a press at a time and cleared by **Start over**. Notes from before there was crossing off open as they were, with nobody crossed off.
+- Crossing off someone who did pass is a mistake, which **Hint** finds. Taking that hint brings them back.
+- The charts, the count of readings explained, the other hints and their working take no account of who's crossed off. A case can be solved without crossing anyone off.
+
 ### The working behind a hint
 
 - After **Tell me**, **Why?** opens and closes the working. A hint about a mistake has none. The working goes when its hint does, and each hint starts with it closed.
@@ -30,7 +41,7 @@ It's written in Stet, whose pages are experimental.
   1. Each order that can end at the reading, with just the temperatures that lie on a way to it. For a hint about a limit, it adds just the values that the order leaves for that limit.
   2. One line for each person who can't bear the reading and comes last in two or more orders, with all that they might bear.
   3. Each other order, with all that your marks allow after each visitor.
-- Pressing a line of group 1 or 3 marks it, brings its day into view, and shows that order in the stretch's visits and chart, under "Just looking". That stretch's visits and names can't be pressed meanwhile, it isn't ticked as explained, and a miss begins "That way,". Pressing the same line, closing the working or losing the hint puts your own visits back.
+- Pressing a line of group 1 or 3 marks it, brings its day into view, and shows that order in the stretch's visits and chart, under "Just looking". That stretch's visits, names and **unseen** button can't be pressed meanwhile, it isn't ticked as explained, and a miss begins "That way,". Pressing the same line, closing the working or losing the hint puts your own visits back.
 - Looking never changes your notes, Undo, what's saved or the count of readings explained, and never solves a case. **Put it in my notes** writes what the hint said, whatever you're looking at.
 - A long working scrolls in its own box. At 390 by 844 pixels and at 1366 by 800, a pressed line is in view along with its stretch's chart and visits.
 - All of it works by keyboard. If the working goes with the focus in it, the focus moves to **Hint**, or to the ending if the case is solved.
