@@ -27,6 +27,11 @@ pub spec fn Clue.offers(self, person: Person, headcount: Size) -> Bool {
   if @unseen() == 0 { @seen.has(person) } else { person < headcount and not @given.has(person) }
 }
 
+// The people who could have been an unseen visitor, in the suspects' order.
+pub fn Clue.unaccounted(self, headcount: Size) -> List<Person> {
+  @choices(headcount).filter(person => not @seen.has(person))
+}
+
 // A range for each person, and a lineup for each stretch.
 pub data Answer { ranges: List<Range>, lineups: List<Lineup> }
 

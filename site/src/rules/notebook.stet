@@ -46,10 +46,14 @@ fn Mark.replaces(self, earlier: Mark) -> Bool {
   not Bounds {}.within(earlier.limit.end, earlier.span()).within(@limit.end, @span()).is_possible()
 }
 
+// A note that this person didn't pass in this stretch.
+pub data Crossing is Json { stretch: Size, person: Person }
+
 pub type Notebook {
   pub readonly marks: List<Mark>,
   // For each stretch, this has the person who has been put in each visit.
   pub readonly visits: List<List<Person?>>,
+  pub readonly crossings: List<Crossing> = [],
 }
 
 pub Notebook is Json
@@ -60,6 +64,7 @@ pub spec fn Notebook.is_playable(self, puzzle: Puzzle) -> Bool {
   could_all_be_true(@marks, puzzle.headcount())
     and @visits.size == puzzle.clues.size
     and every stretch, clue in puzzle.clues { respects(@visits[stretch], clue, puzzle.headcount()) }
+    and @crossings_suit(puzzle)
 }
 
 spec fn could_all_be_true(marks: [Mark], headcount: Size) -> Bool {
@@ -102,6 +107,19 @@ pub fn Notebook.suits(self, puzzle: Puzzle) -> Bool {
     and @known(headcount).all(bounds => bounds.is_possible())
     and @visits.size == puzzle.clues.size
     and every stretch, clue in puzzle.clues { visits_suit(@visits[stretch], clue, headcount) }
+    and @crossings_suit(puzzle)
+}
+
+// Whoever is crossed off is crossed off once, is on their stretch's list and is in none of its
+// visits. Enough of that list are left.
+fn Notebook.crossings_suit(self, puzzle: Puzzle) -> Bool {
+  every at, crossing in @crossings {
+    not @crossings[..at].has(crossing)
+      and crossing.stretch < puzzle.clues.size
+      and puzzle.clues[crossing.stretch].unaccounted(puzzle.headcount()).has(crossing.person)
+      and not @visits[crossing.stretch].has(crossing.person)
+      and @spare(puzzle, crossing.stretch) >= 0
+  }
 }
 
 fn visits_suit(visits: [Person?], clue: Clue, headcount: Size) -> Bool {
@@ -197,7 +215,8 @@ pub fn Notebook.toggle(edit self, mark: Mark) {
   if @marks.has(mark) { @erase(mark) } else { @write(mark) }
 }
 
-// Fills in a visit, or empties it. Someone who's already in this stretch swaps places.
+// Fills in a visit, or empties it. Someone who's already in this stretch swaps places. Someone
+// who's crossed off is refused, since a tab that missed a save may still offer them.
 pub fn Notebook.place(edit self, stretch: Size, turn: Size, visitor: Person?) {
   spec was_there = (old @visits)[stretch]
   claim @changes_only(old self, stretch) and @visits[stretch][turn] == visitor
@@ -213,6 +232,7 @@ pub fn Notebook.place(edit self, stretch: Size, turn: Size, visitor: Person?) {
     }
   }
 
+  if visitor is some(person) and @is_crossed_off(stretch, person) { return }
   edit visits = @visits[stretch]
   if visitor is not none and visits.find(visitor) is some(was) { visits[was] = visits[turn] }
   visits[turn] = visitor
@@ -282,6 +302,30 @@ proof fn holds_everyone(visits: [Person?], lineup: [Person]) {
   claim every person in lineup { visits.has(person) }
 
   pigeonhole(visits, visitor => visitor else 0, lineup)
+}
+
+pub fn Notebook.is_crossed_off(self, stretch: Size, person: Person) -> Bool {
+  @crossings.has(Crossing { stretch, person })
+}
+
+// How many more people can be crossed off in this stretch.
+pub fn Notebook.spare(self, puzzle: Puzzle, stretch: Size) -> Int {
+  clue = puzzle.clues[stretch]
+  listed = clue.unaccounted(puzzle.headcount())
+  listed.count(person => not @is_crossed_off(stretch, person)) - clue.unseen()
+}
+
+pub fn Notebook.bring_back(edit self, stretch: Size, person: Person) {
+  @crossings.retain(other => other != Crossing { stretch, person })
+}
+
+// Brings someone back, or else crosses them off and empties their visit. That's refused if there's
+// nobody to spare.
+pub fn Notebook.toggle_crossing(edit self, puzzle: Puzzle, stretch: Size, person: Person) {
+  if @is_crossed_off(stretch, person) { return @bring_back(stretch, person) }
+  if @spare(puzzle, stretch) <= 0 { return }
+  if @visits[stretch].find(person) is some(turn) { @place(stretch, turn, none) }
+  @crossings.push(Crossing { stretch, person })
 }
 
 // What the marks say of each person's range.
