@@ -10,13 +10,15 @@ import ./working { Working }
 pub type Hint =
   | wrong_mark(Mark)
   | wrong_visit(stretch: Size, turn: Size, person: Person)
+  | wrong_crossing(stretch: Size, person: Person)
   | limit(stretch: Size, mark: Mark)
   | order(stretch: Size, lineup: Lineup)
 
 // Mistakes come first, since nothing can be deduced from them. Returns none for a solved case.
 pub fn next_hint(puzzle: Puzzle, notes: Notebook) -> Hint? {
   claim if notes.is_playable(puzzle) {
-    (result is some(:wrong_mark(_) | :wrong_visit(_, _, _))) == has_mistake(puzzle, notes)
+    (result is some(:wrong_mark(_) | :wrong_visit(_, _, _) | :wrong_crossing(_, _)))
+      == has_mistake(puzzle, notes)
   }
 
   claim if notes.is_playable(puzzle) and result is some(hint) {
@@ -31,6 +33,9 @@ spec fn has_mistake(puzzle: Puzzle, notes: Notebook) -> Bool {
     or any stretch, lineup in puzzle.answer.lineups {
       any turn, visitor in notes.visits[stretch] { visitor is not none and visitor != lineup[turn] }
     }
+    or any stretch, lineup in puzzle.answer.lineups {
+      any person in lineup { notes.is_crossed_off(stretch, person) }
+    }
 }
 
 spec fn Hint.is_true(self, puzzle: Puzzle, notes: Notebook) -> Bool {
@@ -42,6 +47,9 @@ spec fn Hint.is_true(self, puzzle: Puzzle, notes: Notebook) -> Bool {
       and turn < truth.lineups[stretch].size
       and notes.visits[stretch][turn] == person
       and truth.lineups[stretch][turn] != person
+    :wrong_crossing(stretch, person) => stretch < truth.lineups.size
+      and notes.is_crossed_off(stretch, person)
+      and truth.lineups[stretch].has(person)
     :limit(_, mark) =>
       mark.limit.person < truth.ranges.size and mark.is_true_of(truth.ranges[mark.limit.person])
     :order(stretch, lineup) => truth.lineups.get(stretch) == lineup
@@ -56,7 +64,7 @@ spec fn Hint.follows(self, puzzle: Puzzle, notes: Notebook) -> Bool {
       if ranges.size == puzzle.headcount()
           and every person, range in ranges { leave_open(notes.marks, person, range) } {
         match self {
-          :wrong_mark(_) | :wrong_visit(_, _, _) => true
+          :wrong_mark(_) | :wrong_visit(_, _, _) | :wrong_crossing(_, _) => true
           :limit(stretch, mark) => if puzzle.clues[stretch].fits(ranges, order) {
             mark.is_true_of(ranges[mark.limit.person])
           }
@@ -72,7 +80,8 @@ spec fn Hint.follows(self, puzzle: Puzzle, notes: Notebook) -> Bool {
 fn mistake(puzzle: Puzzle, notes: Notebook) -> Hint? {
   claim if notes.is_playable(puzzle) { (result is not none) == has_mistake(puzzle, notes) }
   claim if notes.is_playable(puzzle) and result is some(hint) {
-    hint is :wrong_mark(_) | :wrong_visit(_, _, _) and hint.is_true(puzzle, notes)
+    hint is :wrong_mark(_) | :wrong_visit(_, _, _) | :wrong_crossing(_, _)
+      and hint.is_true(puzzle, notes)
   }
 
   for mark in notes.marks {
@@ -85,6 +94,12 @@ fn mistake(puzzle: Puzzle, notes: Notebook) -> Hint? {
       if visitor is some(person) and person != lineup[turn] {
         return :wrong_visit(stretch, turn, person)
       }
+    }
+  }
+
+  for stretch, lineup in puzzle.answer.lineups {
+    for person in lineup {
+      if notes.is_crossed_off(stretch, person) { return :wrong_crossing(stretch, person) }
     }
   }
 
@@ -117,7 +132,7 @@ fn easiest_deduction(puzzle: Puzzle, notes: Notebook) -> Hint? {
 
 spec fn Hint.is_deduced(self, puzzle: Puzzle, notes: Notebook) -> Bool {
   @follows(puzzle, notes) and match self {
-    :wrong_mark(_) | :wrong_visit(_, _, _) => false
+    :wrong_mark(_) | :wrong_visit(_, _, _) | :wrong_crossing(_, _) => false
     :limit(stretch, mark) => stretch < puzzle.clues.size and mark.limit.person < puzzle.headcount()
     :order(stretch, _) => stretch < puzzle.clues.size
   }
@@ -142,14 +157,15 @@ fn new_mark(lead: Lead, known: [Bounds], limit: Limit) -> Mark? {
 pub fn Hint.stretch(self) -> Size? {
   match self {
     :wrong_mark(_) => none
-    :wrong_visit(stretch, _, _) | :limit(stretch, _) | :order(stretch, _) => stretch
+    :wrong_visit(stretch, _, _) | :wrong_crossing(stretch, _) => stretch
+    :limit(stretch, _) | :order(stretch, _) => stretch
   }
 }
 
 // Returns none for a hint about a mistake.
 pub fn Hint.working(self, clues: [Clue], known: [Bounds]) -> Working? {
   match self {
-    :wrong_mark(_) | :wrong_visit(_, _, _) => none
+    :wrong_mark(_) | :wrong_visit(_, _, _) | :wrong_crossing(_, _) => none
     :limit(stretch, mark) => Working(clues[stretch], known, mark.limit)
     :order(stretch, _) => Working(clues[stretch], known, none)
   }
@@ -159,6 +175,7 @@ spec fn Hint.is_taken(self, notes: Notebook) -> Bool {
   match self {
     :wrong_mark(mark) => not notes.marks.has(mark)
     :wrong_visit(stretch, turn, _) => notes.visits[stretch][turn] is none
+    :wrong_crossing(stretch, person) => not notes.is_crossed_off(stretch, person)
     :limit(_, mark) => notes.marks.has(mark)
     :order(stretch, lineup) => every turn, person in lineup {
       notes.visits[stretch][turn] == person
@@ -181,6 +198,7 @@ pub fn Hint.apply(self, edit notes: Notebook) {
   match self {
     :wrong_mark(mark) => notes.erase(mark)
     :wrong_visit(stretch, turn, _) => notes.place(stretch, turn, none)
+    :wrong_crossing(stretch, person) => notes.bring_back(stretch, person)
     :limit(_, mark) => notes.write(mark)
     :order(stretch, lineup) => for turn, person in lineup {
       invariant notes.changes_only(old notes, stretch)

@@ -36,6 +36,27 @@ test "from any player's notes, hints clear the mistakes and then lead to the ans
   expect notes.solves(puzzle) and next_hint(puzzle, notes) is none
 }
 
+test "crossing off people who didn't pass changes no hint" (id: CaseId) {
+  set_time_limit(120s)
+  puzzle = set_case(id)
+  var plain = Notebook.blank(puzzle), crossed = Notebook.blank(puzzle)
+  for stretch, clue in puzzle.clues {
+    for person in clue.unaccounted(puzzle.headcount()) {
+      if puzzle.answer.lineups[stretch].has(person) { continue }
+      crossed.toggle_crossing(puzzle, stretch, person)
+      expect crossed.is_crossed_off(stretch, person)
+    }
+  }
+
+  while next_hint(puzzle, plain) is some(hint) {
+    expect next_hint(puzzle, crossed) == hint
+    hint.apply(edit plain)
+    hint.apply(edit crossed)
+  }
+
+  expect crossed.solves(puzzle) and next_hint(puzzle, crossed) is none
+}
+
 test "each hint's working leads to what the hint says, and a mistake has none" (
   id: CaseId,
   seed: u32,
@@ -57,7 +78,8 @@ test "each hint's working leads to what the hint says, and a mistake has none" (
             and mark.span().has(values.most)
         }
       }
-      (_, shown) => expect shown is none and hint is :wrong_mark(_) | :wrong_visit(_, _, _)
+      (_, shown) => expect shown is none
+        and hint is :wrong_mark(_) | :wrong_visit(_, _, _) | :wrong_crossing(_, _)
     }
 
     hint.apply(edit notes)

@@ -58,6 +58,7 @@ fn nudge(hint: Hint) -> Text {
   match hint {
     :wrong_mark(mark) => "Check your notes on {game.name(mark.limit.person)}."
     :wrong_visit(stretch, _, _) => "Check your visits on {named(stretch)}."
+    :wrong_crossing(stretch, _) => "Check who you’ve crossed off on {named(stretch)}."
     :limit(stretch, mark) =>
       "What does {named(stretch)} tell you about {game.name(mark.limit.person)}?"
     :order(stretch, _) => "You know enough to fill in {named(stretch)}."
@@ -69,6 +70,7 @@ fn spell_out(hint: Hint) -> Text {
     :wrong_mark(mark) => "It isn’t true that {game.mark_text(mark)}."
     :wrong_visit(stretch, turn, person) =>
       "{game.name(person)} didn’t come {ordinals[turn]} on {named(stretch)}."
+    :wrong_crossing(stretch, person) => "{game.name(person)} did pass on {named(stretch)}."
     :limit(stretch, mark) => "{movement(stretch)} {reason(stretch, mark)}"
     :order(stretch, lineup) => "{movement(stretch)} {only_order(lineup)}."
   }

@@ -147,6 +147,12 @@ test "the page words each hint truly, from a player's mistaken notes to the end 
         expect pointer == "Check your visits on {time}."
         expect words == "{names[person]} didn’t come {place} on {time}."
       }
+      :wrong_crossing(stretch, person) => {
+        kinds.add("wrong crossing")
+        time = three_stretch_week[stretch]
+        expect pointer == "Check who you’ve crossed off on {time}."
+        expect words == "{names[person]} did pass on {time}."
+      }
       :limit(stretch, mark) => {
         kinds.add("limit")
         (time, clue, name) =
@@ -179,5 +185,5 @@ test "the page words each hint truly, from a player's mistaken notes to the end 
     hint.apply(edit notes)
   }
 
-  expect tab.is_visible("Case closed") and kinds.size == 4
+  expect tab.is_visible("Case closed") and kinds.size == 5
 }
