@@ -76,6 +76,10 @@ pub fn toggle_visitor(stretch: Size, person: Person) {
   change((edit draft) => draft.toggle_visitor(stretch, clue, person))
 }
 
+pub fn toggle_crossing(stretch: Size, person: Person) {
+  change((edit draft) => draft.toggle_crossing(@puzzle, stretch, person))
+}
+
 pub fn ask_for_hint() {
   @hinted = @open_entry
   show_hinted_day()

@@ -187,7 +187,7 @@ test "the page shows the published case" with test_tabs {
     readings.push("{clue.after}°")
     expect tab.texts(css("#stretch-{stretch} .given .name"))
       == clue.given.filter_map(visitor => visitor).map(person => names[person])
-    expect tab.texts(css("#stretch-{stretch} .sightings button"))
+    expect tab.texts(css("#stretch-{stretch} .sightings .seen"))
       == clue.seen.map(person => names[person])
     expect tab.count(css("#stretch-{stretch} .visit")) == clue.given.size
   }

@@ -68,10 +68,10 @@ fn degrees_text(least: Degrees?, most: Degrees?) -> Text? {
 pub fn blame_text(ranked: [Charge], names: [Text]) -> Text {
   blamed = culprits(ranked).map(person => names[person])
   if blamed.size == names.size { return "Everyone did. And all are equally to blame." }
-  "Everyone did. But mostly {listed(blamed)}."
+  "Everyone did. But mostly {listed(blamed, "and")}."
 }
 
-fn listed(names: [Text]) -> Text {
-  if names.size <= 2 { return names.join(" and ") }
-  "{names[0]}, {listed(names[1..])}"
+pub fn listed(names: [Text], last_link: Str) -> Text {
+  if names.size <= 2 { return names.join(" {last_link} ") }
+  "{names[0]}, {listed(names[1..], last_link)}"
 }

@@ -63,7 +63,10 @@ pub fn players_notes(puzzle: Puzzle, seed: u32) -> Notebook {
   for stretch, clue in puzzle.clues {
     for person in clue.unaccounted(puzzle.headcount()) {
       is_careful = rng.below(10) >= slips_in_ten
-      if rng.below(2) == 0 or (is_careful and puzzle.answer.lineups[stretch].has(person)) { continue }
+      if rng.below(2) == 0 or (is_careful and puzzle.answer.lineups[stretch].has(person)) {
+        continue
+      }
+
       notes.toggle_crossing(puzzle, stretch, person)
     }
   }

@@ -134,9 +134,9 @@ h4 {
   white-space: nowrap;
 }
 
-.sightings .unseen { border: 1px dashed; }
+.sightings .unseen { border: 1px dashed; color: var(--ink); cursor: pointer; }
 
-.sightings button {
+.sightings .seen {
   border-color: var(--person);
   background: var(--person);
   color: var(--paper);
@@ -146,3 +146,14 @@ h4 {
 
 .sightings [aria-pressed="true"] { background: none; color: var(--person); }
 .sightings button:disabled { cursor: default; }
+
+.list-title { margin: 0; padding: 0.3rem 0.5rem; font-weight: 700; }
+.crossed { text-decoration: line-through 2px; }
+
+.crossed-off {
+  margin: 0.2rem 2px 0;
+  color: var(--muted-foreground);
+  font-size: 0.72rem;
+  line-height: 0.9rem;
+  text-align: center;
+}

@@ -4,8 +4,10 @@ import widgets/menus
 import ../game
 import ../inquiry
 import ../rules/dial { Person }
-import ../wording { ordinals, stretch_name, time_of_day }
+import ../wording { listed, ordinals, stretch_name, time_of_day }
 import ./face { Face }
+
+const list_title = "Who didn’t pass?"
 
 pub view Stretch(stretch: Size) {
   live clue = game.puzzle.clues[stretch]
@@ -44,6 +46,7 @@ pub view Stretch(stretch: Size) {
       {time_of_day(game.id.level, stretch)}
     </h4>
     <Sightings stretch={stretch} visits={@visits} disabled={@is_looking}/>
+    <CrossedOff stretch={stretch}/>
   </div>
 }
 
@@ -72,6 +75,7 @@ view OpenVisit(stretch: Size, turn: Size, visitor: Person?, disabled: Bool) {
         }
       }
       for person in game.puzzle.clues[stretch].choices(game.puzzle.headcount()) {
+        if game.notes.is_crossed_off(stretch, person) { continue }
         <menus.Option selected={visitor == person} on.click={game.place(stretch, turn, person)}>
           <span class="choice person-{person}">
             <Face coworker={game.coworkers[person]}/>{game.name(person)}
@@ -91,7 +95,7 @@ view Sightings(stretch: Size, visits: List<Person?>, disabled: Bool) {
   <div class="sightings">
     for person in @clue.seen {
       <button
-        class="plain person-{person}"
+        class="plain seen person-{person}"
         aria-label="{game.name(person)}, seen on {stretch_name(game.id.level, stretch)}"
         aria-pressed={visits.has(person)}
         disabled={disabled}
@@ -100,7 +104,42 @@ view Sightings(stretch: Size, visits: List<Person?>, disabled: Bool) {
         {game.name(person)}
       </button>
     }
-    if @clue.unseen() > 0 { <span class="unseen">"{@clue.unseen()} unseen"</span> }
+    if @clue.unseen() > 0 { <Unseen stretch={stretch}/> }
     if not @clue.given.has(none) { <span>"given"</span> }
   </div>
+}
+
+view Unseen(stretch: Size) {
+  live clue = game.puzzle.clues[stretch]
+  live is_down_to_last = game.notes.spare(game.puzzle, stretch) == 0
+
+  <menus.Menu
+    class="plain unseen"
+    aria-label="{@clue.unseen()} unseen on {stretch_name(game.id.level, stretch)}"
+    popup_label={list_title}
+  >
+    view label() { "{@clue.unseen()} unseen" }
+    <p class="list-title" aria-hidden="true">{list_title}</p>
+    for person in @clue.unaccounted(game.puzzle.headcount()) {
+      is_crossed_off = game.notes.is_crossed_off(stretch, person)
+      <menus.CheckboxItem
+        checked={is_crossed_off}
+        disabled={@is_down_to_last and not is_crossed_off}
+        on.click={game.toggle_crossing(stretch, person)}
+      >
+        <span class="choice person-{person}" class.crossed={is_crossed_off}>
+          <Face coworker={game.coworkers[person]}/>{game.name(person)}
+        </span>
+      </menus.CheckboxItem>
+    }
+  </menus.Menu>
+}
+
+view CrossedOff(stretch: Size) {
+  live people = game.puzzle.clues[stretch].unaccounted(game.puzzle.headcount())
+    .filter(person => game.notes.is_crossed_off(stretch, person))
+
+  if not @people.is_empty() {
+    <p class="crossed-off">"not {listed(@people.map(person => game.name(person)), "or")}"</p>
+  }
 }

@@ -1,0 +1,220 @@
+// Crossing off who didn't pass. published.tests has the answers to these cases.
+import test_tabs { BrowserTab, css, open_blank_tab, open_tab, role }
+
+with test_tabs
+
+fn name_in_list(name: Str) -> Text { role(:menuitemcheckbox, name) }
+
+// Opens a stretch's list, presses the names and closes it.
+fn press_names(tab: BrowserTab, stretch: Size, names: List<Text>) {
+  tab.click(css("#stretch-{stretch} .unseen"))
+  for name in names { tab.click(name_in_list(name)) }
+  tab.press("escape")
+}
+
+// The names in a stretch's list that match the selector.
+fn list_of(tab: BrowserTab, stretch: Size, selector: Str = "") -> List<Text> {
+  tab.click(css("#stretch-{stretch} .unseen"))
+  names = tab.texts(css("[role=menuitemcheckbox]{selector}"))
+  tab.press("escape")
+  names
+}
+
+fn menu_of(tab: BrowserTab, visit: Str) -> List<Text> {
+  tab.click(visit)
+  options = tab.texts(role(:option))
+  tab.press("escape")
+  options
+}
+
+fn pick(tab: BrowserTab, visit: Str, name: Str) {
+  tab.click(visit)
+  tab.click(role(:option, name))
+}
+
+// All that the week says of who's crossed off.
+fn said(tab: BrowserTab) -> List<Text> { tab.texts(css(".crossed-off")) }
+
+fn visits(tab: BrowserTab, stretch: Size) -> List<Text> {
+  tab.texts(css("#stretch-{stretch} .name"))
+}
+
+test "those crossed off are named in the suspects' order, and leave just that stretch's menus" {
+  tab = open_tab("/?case=heated-1")
+  expect said(tab).is_empty()
+  tab.click("1 unseen on Monday morning")
+  expect tab.is_visible(role(:menu, "Who didn’t pass?"))
+  expect tab.texts(css(".list-title")) == ["Who didn’t pass?"]
+  expect tab.texts(role(:menuitemcheckbox)) == ["Ada", "Ben", "Eva", "Finn", "Gus"]
+  for (name, words) in [
+    ("Gus", "not Gus"),
+    ("Ada", "not Ada or Gus"),
+    ("Ben", "not Ada, Ben or Gus"),
+  ] {
+    tab.click(name_in_list(name))
+    expect said(tab) == [words] and tab.count(css("#stretch-0 .crossed-off")) == 1
+  }
+
+  expect tab.texts(css("[aria-checked=true] .crossed")) == ["Ada", "Ben", "Gus"]
+  expect tab.count(css(".crossed")) == 3 and tab.count(css(".stretch [aria-checked=true]")) == 3
+  tab.press("escape")
+  expect menu_of(tab, "Monday morning, 1st visit") == ["Eva", "Finn", "Not sure"]
+  for place in ["1st", "2nd"] {
+    expect menu_of(tab, "Monday afternoon, {place} visit")
+      == ["Ada", "Ben", "Eva", "Finn", "Gus", "Not sure"]
+  }
+
+  press_names(tab, 0, ["Ada"])
+  expect said(tab) == ["not Ben or Gus"]
+}
+
+test "as many stay uncrossed as went unseen, and nobody is filled in" {
+  tab = open_tab("/?case=heated-1")
+  expect list_of(tab, 5) == ["Ada", "Eva", "Finn", "Gus"]
+  press_names(tab, 5, ["Finn", "Eva"])
+  expect said(tab) == ["not Eva or Finn"] and list_of(tab, 5, ":disabled") == ["Ada", "Gus"]
+  expect visits(tab, 5) == ["1st", "2nd", "3rd"]
+  for place in ["1st", "2nd", "3rd"] {
+    expect menu_of(tab, "Tuesday afternoon, {place} visit") == ["Ada", "Ben", "Gus", "Not sure"]
+  }
+
+  press_names(tab, 5, ["Finn"])
+  expect list_of(tab, 5, ":disabled").is_empty()
+}
+
+test "crossing someone off empties their visit in the same move" {
+  tab = open_tab("/?case=mild-1")
+  pick(tab, "Wednesday afternoon, 1st visit", "Ada")
+  pick(tab, "Wednesday afternoon, 2nd visit", "Finn")
+  press_names(tab, 5, ["Finn"])
+  expect said(tab) == ["not Finn"] and visits(tab, 5) == ["Ada", "2nd"]
+  tab.click("Undo")
+  expect said(tab).is_empty() and visits(tab, 5) == ["Ada", "Finn"]
+  tab.click("Redo")
+  expect said(tab) == ["not Finn"]
+  press_names(tab, 5, ["Finn"])
+  expect said(tab).is_empty() and visits(tab, 5) == ["Ada", "2nd"]
+}
+
+test "Undo and Redo take one press at a time" {
+  tab = open_tab("/?case=heated-1")
+  press_names(tab, 0, ["Gus", "Ada", "Gus"])
+  for (button, words) in [
+    ("Undo", "not Ada or Gus"), ("Undo", "not Gus"), ("Redo", "not Ada or Gus"),
+  ] {
+    tab.click(button)
+    expect said(tab) == [words]
+  }
+}
+
+fn thursdays_chart(tab: BrowserTab) -> List<Text?> {
+  var drawn = List<Text?>()
+  for part in 1..=tab.count(css("#day-3 .chart > *")) {
+    for name in ["class", "d", "x", "y", "height", "transform"] {
+      drawn.push(tab.attribute(css("#day-3 .chart > :nth-child({part})"), name))
+    }
+  }
+
+  drawn
+}
+
+test "a crossing is saved, shared and cleared like other notes, but changes no chart" {
+  tab = open_tab("/?case=warm-1")
+  other = open_tab("/?case=warm-1")
+  chart = thursdays_chart(tab)
+  press_names(tab, 6, ["Ada"])
+  expect thursdays_chart(tab) == chart
+  expect tab.texts(css("#progress")) == ["0 of 10 readings explained"]
+  expect said(other) == ["not Ada"]
+  tab.reload()
+  expect said(tab) == ["not Ada"]
+  tab.click("Start over")
+  expect said(tab).is_empty() and tab.is_disabled("Start over")
+  tab.click("Undo")
+  expect said(tab) == ["not Ada"]
+  pick(tab, "Thursday morning, 1st visit", "Eva")
+  expect thursdays_chart(tab) != chart
+}
+
+fn solve_mild_1(tab: BrowserTab) {
+  for (name, low, high) in [("Ada", 22, 24), ("Eva", 25, 26), ("Finn", 19, 22)] {
+    tab.click("{name}’s lowest is exactly {low}°")
+    tab.click("{name}’s highest is exactly {high}°")
+  }
+
+  for (time, first, second) in [
+    ("Monday afternoon", "Eva", "Finn"),
+    ("Tuesday afternoon", "Eva", "Ada"),
+    ("Wednesday morning", "Finn", "Eva"),
+    ("Wednesday afternoon", "Ada", "Eva"),
+    ("Thursday afternoon", "Finn", "Eva"),
+    ("Friday morning", "Ada", "Eva"),
+    ("Friday afternoon", "Eva", "Finn"),
+  ] {
+    pick(tab, "{time}, 1st visit", first)
+    pick(tab, "{time}, 2nd visit", second)
+  }
+}
+
+test "only a stretch with someone unseen has the button, and a case is solved whoever is left uncrossed" {
+  tab = open_tab("/?case=mild-1")
+  expect tab.count(css("#day-0 .unseen")) == 0 and tab.count(css("button.unseen")) == 3
+  press_names(tab, 8, ["Finn"])
+  solve_mild_1(tab)
+  expect tab.is_visible("Case closed") and said(tab) == ["not Finn"]
+}
+
+const notes_from_before = `{"entries":[{"id":{"level":"warm","number":1},"notes":{"marks":[{"limit":{"person":1,"end":"high"},"relation":"exactly","degrees":25}],"visits":[[3],[null],[null,null,null],[null,null],[null,null],[null,null],[null],[0],[null,null,null],[null,null,null]]}},{"id":{"level":"mild","number":1},"notes":{"marks":[{"limit":{"person":0,"end":"low"},"relation":"exactly","degrees":22}],"visits":[[0],[null,null],[1],[null,null],[null,null],[0,1],[2],[null,null],[null,null],[null,null]]}}]}`
+
+test "notes from before there was crossing off open as they were, and can be added to" {
+  tab = open_blank_tab()
+  tab.store(:local, "casebook", notes_from_before)
+  tab.visit("/?case=mild-1")
+  marks: List<Text> = ["lowest 22°", "range unknown", "range unknown"]
+  expect tab.texts(css(".range")) == marks and visits(tab, 5) == ["Ada", "Eva"]
+  expect said(tab).is_empty()
+  press_names(tab, 5, ["Finn"])
+  tab.reload()
+  expect tab.texts(css(".range")) == marks and visits(tab, 5) == ["Ada", "Eva"]
+  expect said(tab) == ["not Finn"]
+  tab.visit("/?case=warm-1")
+  expect tab.texts(css(".chosen")) == ["25"] and visits(tab, 0) == ["Finn"] and said(tab).is_empty()
+}
+
+test "saved crossings keep their spelling" {
+  tab = open_blank_tab()
+  saved = notes_from_before.replace("]]}}]}", `]],"crossings":[{"stretch":8,"person":2}]}}]}`)
+  tab.store(:local, "casebook", saved)
+  tab.visit("/?case=mild-1")
+  expect tab.texts(css("#stretch-8 .crossed-off")) == ["not Finn"]
+}
+
+// A tab that's frozen, or in the back/forward cache, doesn't hear of other tabs' saves.
+test "a tab that missed a crossing can't put that person in a visit, or cross off the last one" {
+  elsewhere = open_tab("/?case=mild-1", browser: "elsewhere")
+  press_names(elsewhere, 5, ["Finn"])
+  saved = elsewhere.stored(:local, "casebook")
+  tab = open_tab("/?case=mild-1")
+  tab.store(:local, "casebook", saved, is_heard: false)
+  if each(true, false) {
+    pick(tab, "Wednesday afternoon, 2nd visit", "Finn")
+  } else {
+    press_names(tab, 5, ["Eva"])
+  }
+
+  expect said(tab) == ["not Finn"] and visits(tab, 5) == ["1st", "2nd"]
+  expect tab.stored(:local, "casebook") == saved
+}
+
+test "a hint finds someone who's crossed off but did pass, and brings back just them" {
+  tab = open_tab("/?case=heated-1")
+  press_names(tab, 0, ["Ada", "Eva"])
+  tab.click("Hint")
+  expect tab.texts(css("#hint")) == ["Check who you’ve crossed off on Monday morning."]
+  expect tab.attribute(css(".hinted"), "id") == "stretch-0"
+  tab.click("Tell me")
+  expect tab.texts(css("#hint")) == ["Eva did pass on Monday morning."]
+  expect tab.count(css(".why")) == 0
+  tab.click("Put it in my notes")
+  expect said(tab) == ["not Ada"] and visits(tab, 0) == ["1st"]
+}
