@@ -1,5 +1,5 @@
 // Crossing off who didn't pass. published.tests has the answers to these cases.
-import test_tabs { BrowserTab, css, open_blank_tab, open_tab, role }
+import test_tabs { BrowserTab, css, open_blank_tab, open_tab, role, wait }
 
 with test_tabs
 
@@ -217,4 +217,60 @@ test "a hint finds someone who's crossed off but did pass, and brings back just 
   expect tab.count(css(".why")) == 0
   tab.click("Put it in my notes")
   expect said(tab) == ["not Ada"] and visits(tab, 0) == ["1st"]
+}
+
+test "everyone but one can be crossed off by keyboard, and the focus is never lost" {
+  set_time_limit(120s)
+  tab = open_tab("/?case=boiling-1")
+  tab.resize(360, 740)
+  button = "1 unseen on Thursday lunchtime"
+  tab.focus("Thursday lunchtime, 1st visit")
+  tab.press("tab")
+  expect tab.is_focused(button)
+  tab.press("enter")
+  expect tab.is_focused(name_in_list("Ada"))
+  for turn, name in ["Ben", "Cleo", "Eva", "Finn", "Gus"] {
+    tab.press("down")
+    tab.press(if turn % 2 == 0 { "space" } else { "enter" })
+    expect tab.is_focused(name_in_list(name))
+  }
+
+  tab.press("escape")
+  expect tab.is_focused(button) and visits(tab, 10) == ["1st"]
+  expect said(tab) == ["not Ben, Cleo, Eva, Finn or Gus"]
+
+  // The list now opens past Ada, who can't be pressed.
+  for key in ["enter", "space"] { tab.press(key) }
+  expect tab.is_focused(name_in_list("Ben")) and said(tab) == ["not Cleo, Eva, Finn or Gus"]
+}
+
+test "the list keeps the focus in a case that's already solved" {
+  set_time_limit(120s)
+  tab = open_tab("/?case=mild-1")
+  solve_mild_1(tab)
+  tab.press_in("1 unseen on Friday morning", "enter")
+  for key in ["down", "space"] { tab.press(key) }
+  expect said(tab) == ["not Finn"] and tab.is_visible("Case closed")
+  expect tab.is_focused(name_in_list("Finn"))
+}
+
+test "the keys go on working if the name that has the focus becomes one of the last" {
+  set_time_limit(120s)
+  tab = open_tab("/?case=mild-1")
+  button = "1 unseen on Friday morning"
+  tab.press_in(button, "enter")
+  for key in ["down", "space", "space", "up"] { tab.press(key) }
+  expect tab.is_focused(name_in_list("Eva"))
+  if each(true, false) {
+    tab.press("ctrl+z")
+  } else {
+    press_names(open_tab("/?case=mild-1"), 8, ["Finn"])
+  }
+
+  wait(1s)
+  expect said(tab) == ["not Finn"] and tab.is_disabled(name_in_list("Eva"))
+  tab.press("down")
+  expect tab.is_focused(name_in_list("Finn"))
+  tab.press("escape")
+  expect tab.is_focused(button)
 }

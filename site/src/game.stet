@@ -123,8 +123,11 @@ fn change(make_change: fn(edit Notebook)) {
   if draft == @notes { return }
   if not @is_as_left { @history.clear() }
   @history.record(@notes)
+
+  // Crossing off never solves a case, and its list stays open.
+  keeps_focus = draft.crossings != @notes.crossings
   save(draft)
-  if @is_solved { Window.focus("finale") }
+  if @is_solved and not keeps_focus { Window.focus("finale") }
 }
 
 fn save(draft: Notebook) {
