@@ -31,6 +31,7 @@ It's written in Stet, whose pages are experimental.
 - Crossing off in one stretch changes no other stretch, and no mark on a suspect.
 - It's part of your notes, so it's saved, shared by tabs, undone a press at a time and cleared by **Start over**. Notes from before there was crossing off open as they were, with nobody crossed off.
 - Crossing off someone who did pass is a mistake, which **Hint** finds. Taking that hint brings them back.
+- While you look at an order of the working that has someone crossed off in it, that stretch doesn't name those crossed off.
 - The charts, the count of readings explained, the other hints and their working take no account of who's crossed off. A case can be solved without crossing anyone off.
 
 ### The working behind a hint

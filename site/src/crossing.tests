@@ -1,5 +1,6 @@
 // Crossing off who didn't pass. published.tests has the answers to these cases.
 import test_tabs { BrowserTab, css, open_blank_tab, open_tab, role, wait }
+import ./views/hinting { told_hint, working_shown }
 
 with test_tabs
 
@@ -273,4 +274,22 @@ test "the keys go on working if the name that has the focus becomes one of the l
   expect tab.is_focused(name_in_list("Finn"))
   tab.press("escape")
   expect tab.is_focused(button)
+}
+
+// Mild 1's sixth hint is about Wednesday afternoon.
+test "the working still has every order, and a look never shows someone as both there and crossed off" {
+  tab = told_hint("mild-1", 6)
+  tab.click("Why?")
+  working = working_shown(tab)
+  press_names(tab, 5, ["Finn"])
+  for button in ["Hint", "Tell me", "Why?"] { tab.click(button) }
+  expect working_shown(tab) == working
+  tab.click(css("#order-0-1"))
+  expect visits(tab, 5) == ["Ada", "Eva"] and said(tab) == ["not Finn"]
+  expect tab.texts(css(".looking .unseen:disabled")) == ["1 unseen"]
+  expect tab.count(css(".unseen:disabled")) == 1
+  tab.click(css("#order-0-2"))
+  expect visits(tab, 5) == ["Ada", "Finn"] and said(tab).is_empty()
+  tab.click("Why?")
+  expect said(tab) == ["not Finn"] and tab.is_enabled("1 unseen on Wednesday afternoon")
 }

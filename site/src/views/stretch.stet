@@ -46,7 +46,7 @@ pub view Stretch(stretch: Size) {
       {time_of_day(game.id.level, stretch)}
     </h4>
     <Sightings stretch={stretch} visits={@visits} disabled={@is_looking}/>
-    <CrossedOff stretch={stretch}/>
+    <CrossedOff stretch={stretch} visits={@visits}/>
   </div>
 }
 
@@ -104,12 +104,12 @@ view Sightings(stretch: Size, visits: List<Person?>, disabled: Bool) {
         {game.name(person)}
       </button>
     }
-    if @clue.unseen() > 0 { <Unseen stretch={stretch}/> }
+    if @clue.unseen() > 0 { <Unseen stretch={stretch} disabled={disabled}/> }
     if not @clue.given.has(none) { <span>"given"</span> }
   </div>
 }
 
-view Unseen(stretch: Size) {
+view Unseen(stretch: Size, disabled: Bool) {
   live clue = game.puzzle.clues[stretch]
   live is_down_to_last = game.notes.spare(game.puzzle, stretch) == 0
 
@@ -117,6 +117,7 @@ view Unseen(stretch: Size) {
     class="plain unseen"
     aria-label="{@clue.unseen()} unseen on {stretch_name(game.id.level, stretch)}"
     popup_label={list_title}
+    disabled={disabled}
   >
     view label() { "{@clue.unseen()} unseen" }
     <p class="list-title" aria-hidden="true">{list_title}</p>
@@ -135,11 +136,12 @@ view Unseen(stretch: Size) {
   </menus.Menu>
 }
 
-view CrossedOff(stretch: Size) {
+view CrossedOff(stretch: Size, visits: List<Person?>) {
   live people = game.puzzle.clues[stretch].unaccounted(game.puzzle.headcount())
     .filter(person => game.notes.is_crossed_off(stretch, person))
 
-  if not @people.is_empty() {
+  // An order that's being looked at may have one of them in it.
+  if not @people.is_empty() and not @people.any(person => visits.has(person)) {
     <p class="crossed-off">"not {listed(@people.map(person => game.name(person)), "or")}"</p>
   }
 }
