@@ -1,5 +1,5 @@
 import ./level { CaseId, Level }
-import ./sample { players_notes }
+import ./sample { cross_off_the_absent, players_notes }
 import ./setter { set_case }
 
 test "hints alone solve a case, and never have to take anything back" {
@@ -40,14 +40,7 @@ test "crossing off people who didn't pass changes no hint" (id: CaseId) {
   set_time_limit(120s)
   puzzle = set_case(id)
   var plain = Notebook.blank(puzzle), crossed = Notebook.blank(puzzle)
-  for stretch, clue in puzzle.clues {
-    for person in clue.unaccounted(puzzle.headcount()) {
-      if puzzle.answer.lineups[stretch].has(person) { continue }
-      crossed.toggle_crossing(puzzle, stretch, person)
-      expect crossed.is_crossed_off(stretch, person)
-    }
-  }
-
+  cross_off_the_absent(edit crossed, puzzle)
   while next_hint(puzzle, plain) is some(hint) {
     expect next_hint(puzzle, crossed) == hint
     hint.apply(edit plain)

@@ -29,6 +29,17 @@ pub fn mark(person: Person, end: End, relation: Relation, degrees: Degrees) -> M
   Mark { limit: Limit { person, end }, relation, degrees }
 }
 
+// Crosses off everyone who can rightly be crossed off.
+pub fn cross_off_the_absent(edit notes: Notebook, puzzle: Puzzle) {
+  for stretch, clue in puzzle.clues {
+    for person in clue.unaccounted(puzzle.headcount()) {
+      if puzzle.answer.lineups[stretch].has(person) { continue }
+      notes.toggle_crossing(puzzle, stretch, person)
+      expect notes.is_crossed_off(stretch, person)
+    }
+  }
+}
+
 // The notes of a player who has got some way, by moves that the page offers. Depending on the seed,
 // they may have made a few moves or many, and with or without mistakes.
 pub fn players_notes(puzzle: Puzzle, seed: u32) -> Notebook {

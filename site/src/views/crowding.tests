@@ -1,9 +1,10 @@
 // How the visits of a busy day are laid out, which only Chromium can tell.
 import json
-import test_tabs { BoundingBox, BrowserTab, css, open_tab, role }
+import test_tabs { BoundingBox, BrowserTab, css, open_blank_tab, open_tab, role }
 import ../rules/casebook { Casebook, Entry }
 import ../rules/level { CaseId }
 import ../rules/notebook { Notebook }
+import ../rules/sample { cross_off_the_absent }
 import ../rules/setter { set_case }
 
 with test_tabs
@@ -13,9 +14,10 @@ const least_target = 24.0
 
 fn center(box: BoundingBox) -> F64 { box.x + box.width / 2.0 }
 
-fn fill_in_visits(tab: BrowserTab, id: CaseId) {
+fn fill_in_week(tab: BrowserTab, id: CaseId) {
   puzzle = set_case(id)
   var notes = Notebook.blank(puzzle)
+  cross_off_the_absent(edit notes, puzzle)
   for stretch, lineup in puzzle.answer.lineups {
     for turn, person in lineup { notes.place(stretch, turn, person) }
   }
@@ -35,7 +37,7 @@ fn expect_clear_week(tab: BrowserTab) {
     parts.push((figures.find(portrait) else panic("a given visit has no figure"), pins[given]))
   }
 
-  for i, label in tab.bounding_boxes(css(".sightings > *")) {
+  for i, label in tab.bounding_boxes(css(".sightings > *, .crossed-off")) {
     parts.push((figures.size + i, label))
   }
 
@@ -48,11 +50,14 @@ fn expect_clear_week(tab: BrowserTab) {
   expect columns.size == figures.size
   for visit, column in columns { expect (center(column) - center(figures[visit])).abs() < 2.5 }
 
-  for slot in tab.bounding_boxes(css(".slot")) {
+  for slot in tab.bounding_boxes(css(".slot, .unseen")) {
     expect min(slot.width, slot.height) >= least_target
   }
 
   expect not tab.overflows_horizontally(css(".stretch h4"))
+  if tab.count(css(".crossed-off")) > 0 {
+    expect not tab.overflows_horizontally(css(".crossed-off"))
+  }
 }
 
 // Heated 118 has nine visits on Thursday, and Heated 3 has seven given ones on Wednesday. Boiling
@@ -65,7 +70,7 @@ test "no visit overlaps another, and each is under its column and large enough t
     CaseId { level: :boiling, number: 232 },
   )
   tab = open_tab("/?case={id.code()}")
-  if each(false, true) { fill_in_visits(tab, id) }
+  if each(false, true) { fill_in_week(tab, id) }
 
   // The days stop sliding at 832 pixels, and are at their narrowest in two columns at 1168.
   for width in [360, 375, 390, 412, 430, 600, 831, 832, 1000, 1168, 1280, 1366, 1920] {
@@ -86,4 +91,27 @@ test "each of nine visits can be pressed on a phone" {
   }
 
   expect tab.texts(css("#day-3 .name")).join(" ") == "Ben Cleo Dev Ben Cleo Dev Ben Cleo Dev"
+}
+
+test "on a phone the list fits the window, and five names fit under their button" {
+  set_time_limit(120s)
+  tab = open_blank_tab()
+  if each(false, true) { tab.add_touch_screen() }
+  tab.visit("/?case=boiling-1")
+  tab.resize(360, 740)
+  tab.click("1 unseen on Thursday lunchtime")
+  for name in ["Ben", "Cleo", "Eva", "Finn", "Gus"] { tab.click(role(:menuitemcheckbox, name)) }
+  list = tab.bounding_box(role(:menu))
+  expect list.x >= 0.0
+    and list.x + list.width <= 360.0
+    and list.y >= 0.0
+    and list.y + list.height <= 740.0
+  tab.press("escape")
+
+  (words, stretch) = (tab.bounding_box(css(".crossed-off")), tab.bounding_box(css("#stretch-10")))
+  button = tab.bounding_box("1 unseen on Thursday lunchtime")
+  expect words.x >= stretch.x and words.x + words.width <= stretch.x + stretch.width
+  expect words.y >= button.y + button.height
+    and words.y + words.height <= stretch.y + stretch.height
+  expect_clear_week(tab)
 }

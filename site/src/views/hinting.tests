@@ -5,13 +5,15 @@ import ../rules/casebook { Casebook, Entry }
 import ../rules/hints { next_hint }
 import ../rules/level { CaseId }
 import ../rules/notebook { Notebook }
+import ../rules/sample { cross_off_the_absent }
 import ../rules/setter { set_case }
 
 // Opens a case with its earlier hints in the notes, and has this one spelled out. The first is 1.
-pub fn told_hint(code: Str, number: Int, has_touch: Bool = false) -> BrowserTab {
+pub fn told_hint(code: Str, number: Int, has_touch: Bool = false, crosses_off: Bool = false) -> BrowserTab {
   id = CaseId.parse(code) else panic("no such case")
   puzzle = set_case(id)
   var notes = Notebook.blank(puzzle)
+  if crosses_off { cross_off_the_absent(edit notes, puzzle) }
   for _ in 1..number {
     hint = next_hint(puzzle, notes) else panic("the case has too few hints")
     hint.apply(edit notes)

@@ -64,15 +64,22 @@ test "a line stays under the finger, though its look makes the week taller" {
 }
 
 // Heated 118 has nine visits on the hint's day. Boiling 232's 19th hint has long words, and its
-// 28th has 20 lines about Friday. Warm 1's is about Monday.
+// 28th has 20 lines about Friday. Warm 1's is about Monday. Crossing off makes Boiling 20's week
+// very tall.
 test "a pressed line is in view with its chart, its visits and the hint's buttons" {
   set_time_limit(120s)
-  (code, number) =
-    each(("heated-118", 18), ("boiling-232", 19), ("boiling-232", 28), ("warm-1", 13))
+  (code, number, crosses_off) = each(
+    ("heated-118", 18, false),
+    ("boiling-232", 19, false),
+    ("boiling-232", 28, false),
+    ("warm-1", 13, false),
+    ("heated-118", 18, true),
+    ("boiling-20", 16, true),
+  )
 
   // A touch screen has taller buttons.
   (width, height, has_touch) = each((390, 844, true), (1366, 800, false))
-  tab = told_hint(code, number, has_touch: has_touch)
+  tab = told_hint(code, number, has_touch: has_touch, crosses_off: crosses_off)
   tab.resize(width, height)
   tab.click("Why?")
   for (line, scroll) in [(last_line, 5000.0), ("#working li:first-child button", -5000.0)] {
