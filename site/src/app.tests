@@ -40,6 +40,11 @@ test "the key has a picture and a sentence for the dotted line and the grey band
     == ["A grey band is where the dial could be, by your notes."]
 }
 
+test "the key has an entry for the unseen button" {
+  expect open_tab("/").texts(css(".legend p:has(svg .unseen)"))
+    == ["unseen How many visitors nobody saw. Press it to cross off who didn’t pass."]
+}
+
 test "the largest case fits a phone" {
   set_time_limit(120s)
   tab = open_tab("/?case=boiling-1")

@@ -13,6 +13,8 @@ path { fill: none; stroke-width: 3; stroke-linecap: round; stroke-linejoin: roun
 .reading { fill: #4566a5; }
 .reading + text { fill: white; }
 .solid { fill: var(--person); }
+.unseen { fill: none; stroke: var(--ink); stroke-dasharray: 3 2; }
+.unseen + text { fill: var(--ink); font-size: 9px; font-weight: 400; }
 .pull { stroke: var(--person); }
 .dial { stroke: var(--ink); }
 .mystery { stroke: var(--ink); stroke-width: 2; stroke-dasharray: 0 6; opacity: 0.5; }

@@ -9,6 +9,10 @@ pub view Legend(...div) {
       <rect class="solid" x="2" y="5" width="36" height="20" rx="10"/>
       <text x="20" y="19.5">"Jo"</text>
     </Entry>
+    <Entry words="How many visitors nobody saw. Press it to cross off who didn’t pass.">
+      <rect class="unseen" x="1" y="5" width="38" height="20" rx="10"/>
+      <text x="20" y="18">"unseen"</text>
+    </Entry>
     <Entry words="A visitor’s range, as far as your notes go.">
       <rect class="solid" x="11" y="3" width="18" height="24" opacity="0.4"/>
       <path class="pull" d="M11 3h18M11 27h18"/>
