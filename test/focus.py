@@ -90,9 +90,10 @@ class Browser:
         self.run(f"document.querySelector('{selector}').click()")
         self.settle()
 
-    def press_tab(self):
+    def press(self, key):
+        code = {"Tab": 9, "Escape": 27, "ArrowDown": 40}[key]
         for kind in ["keyDown", "keyUp"]:
-            self.call("Input.dispatchKeyEvent", type=kind, key="Tab", windowsVirtualKeyCode=9)
+            self.call("Input.dispatchKeyEvent", type=kind, key=key, windowsVirtualKeyCode=code)
 
     def picture(self, box):
         self.settle()
@@ -131,7 +132,7 @@ def unmarked_stops(browser, expected):
     names, unmarked = [], []
     browser.run("window.passed = new Set(); document.activeElement.blur()")
     while True:
-        browser.press_tab()
+        browser.press("Tab")
         if browser.run("document.activeElement == document.body"):
             continue
         if browser.run("passed.has(document.activeElement) || !passed.add(document.activeElement)"):
@@ -140,6 +141,17 @@ def unmarked_stops(browser, expected):
         if not shows_focus(browser):
             unmarked.append(names[-1])
     assert set(expected) <= set(names), f"Tab only reached {names}"
+    return unmarked
+
+
+def unmarked_in_list(browser):
+    """Opens a list of who didn't pass, and names its first entry if that doesn't show the focus."""
+    browser.run("document.querySelector('button.unseen').focus()")
+    browser.press("ArrowDown")
+    browser.settle()
+    assert browser.run("document.activeElement.role") == "menuitemcheckbox"
+    unmarked = [] if shows_focus(browser) else [focused_name(browser)]
+    browser.press("Escape")
     return unmarked
 
 
@@ -154,6 +166,7 @@ def check(browser, url):
         browser.resize(1280)
         unmarked[f"a blank case, {scheme}"] = unmarked_stops(
             browser, ["Monday afternoon, 1st visit", "Hint"])
+        unmarked[f"a list, {scheme}"] = unmarked_in_list(browser)
         for button in ["#hint-button", "#hint-button", ".why button"]:
             browser.click(button)
         line = browser.run("document.querySelector('#working button').innerText")

@@ -148,6 +148,10 @@ h4 {
 .sightings button:disabled { cursor: default; }
 
 .list-title { margin: 0; padding: 0.3rem 0.5rem; font-weight: 700; }
+
+/* The look shows a menu's focus only by a faint background. */
+.list-title ~ :global(:focus-visible) { outline: 2px solid var(--ink); outline-offset: -2px; }
+
 .crossed { text-decoration: line-through 2px; }
 
 .crossed-off {
