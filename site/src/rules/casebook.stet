@@ -59,6 +59,7 @@ pub fn Casebook.notes(self, id: CaseId, puzzle: Puzzle) -> Notebook {
     any entry in @entries { entry.id == id and entry.notes == result }
   } else {
     result.marks.is_empty()
+      and result.crossings.is_empty()
       and every stretch, clue in puzzle.clues { result.visits[stretch] == clue.given }
   }
 

@@ -29,6 +29,16 @@ pub spec fn Clue.offers(self, person: Person, headcount: Size) -> Bool {
 
 // The people who could have been an unseen visitor, in the suspects' order.
 pub fn Clue.unaccounted(self, headcount: Size) -> List<Person> {
+  claim every person: Person {
+    result.has(person)
+      == (@unseen() != 0
+        and person < headcount
+        and not @seen.has(person)
+        and not @given.has(person))
+  }
+
+  claim every later in 1..result.size { result[later - 1] < result[later] }
+
   @choices(headcount).filter(person => not @seen.has(person))
 }
 

@@ -30,11 +30,11 @@ pub fn next_hint(puzzle: Puzzle, notes: Notebook) -> Hint? {
 
 spec fn has_mistake(puzzle: Puzzle, notes: Notebook) -> Bool {
   (any mark in notes.marks { not mark.is_true_of(puzzle.answer.ranges[mark.limit.person]) })
+    or (any crossing in notes.crossings {
+      puzzle.answer.lineups[crossing.stretch].has(crossing.person)
+    })
     or any stretch, lineup in puzzle.answer.lineups {
       any turn, visitor in notes.visits[stretch] { visitor is not none and visitor != lineup[turn] }
-    }
-    or any stretch, lineup in puzzle.answer.lineups {
-      any person in lineup { notes.is_crossed_off(stretch, person) }
     }
 }
 
@@ -53,6 +53,7 @@ spec fn Hint.is_true(self, puzzle: Puzzle, notes: Notebook) -> Bool {
     :limit(_, mark) =>
       mark.limit.person < truth.ranges.size and mark.is_true_of(truth.ranges[mark.limit.person])
     :order(stretch, lineup) => truth.lineups.get(stretch) == lineup
+      and every person in lineup { not notes.is_crossed_off(stretch, person) }
   }
 }
 
@@ -97,9 +98,9 @@ fn mistake(puzzle: Puzzle, notes: Notebook) -> Hint? {
     }
   }
 
-  for stretch, lineup in puzzle.answer.lineups {
-    for person in lineup {
-      if notes.is_crossed_off(stretch, person) { return :wrong_crossing(stretch, person) }
+  for crossing in notes.crossings {
+    if puzzle.answer.lineups[crossing.stretch].has(crossing.person) {
+      return :wrong_crossing(crossing.stretch, crossing.person)
     }
   }
 
@@ -202,7 +203,8 @@ pub fn Hint.apply(self, edit notes: Notebook) {
     :limit(_, mark) => notes.write(mark)
     :order(stretch, lineup) => for turn, person in lineup {
       invariant notes.changes_only(old notes, stretch)
-      invariant if lineup.all_distinct(visitor => visitor) {
+      invariant if lineup.all_distinct(visitor => visitor)
+          and every visitor in lineup { not notes.is_crossed_off(stretch, visitor) } {
         every earlier in 0..turn { notes.visits[stretch][earlier] == lineup[earlier] }
       }
 

@@ -64,7 +64,19 @@ pub spec fn Notebook.is_playable(self, puzzle: Puzzle) -> Bool {
   could_all_be_true(@marks, puzzle.headcount())
     and @visits.size == puzzle.clues.size
     and every stretch, clue in puzzle.clues { respects(@visits[stretch], clue, puzzle.headcount()) }
-    and @crossings_suit(puzzle)
+    and @crossings.all_distinct(crossing => crossing)
+    and every crossing in @crossings { @could_have_made(crossing, puzzle) }
+}
+
+// The person is on their stretch's list and in none of its visits, and enough of that list are
+// left.
+spec fn Notebook.could_have_made(self, crossing: Crossing, puzzle: Puzzle) -> Bool {
+  stretch = crossing.stretch
+  clue = puzzle.clues.get(stretch) else return false
+  listed = clue.unaccounted(puzzle.headcount())
+  listed.has(crossing.person)
+    and not @visits[stretch].has(crossing.person)
+    and listed.count(person => not @crossings.has(Crossing { stretch, person })) >= clue.unseen()
 }
 
 spec fn could_all_be_true(marks: [Mark], headcount: Size) -> Bool {
@@ -92,7 +104,7 @@ spec fn respects(visits: [Person?], clue: Clue, headcount: Size) -> Bool {
 }
 
 pub fn Notebook.blank(puzzle: Puzzle) -> Notebook {
-  claim result.is_playable(puzzle) and result.marks.is_empty()
+  claim result.is_playable(puzzle) and result.marks.is_empty() and result.crossings.is_empty()
   claim every stretch, clue in puzzle.clues { result.visits[stretch] == clue.given }
 
   Notebook { marks: [], visits: puzzle.clues.map(clue => clue.given) }
@@ -107,19 +119,24 @@ pub fn Notebook.suits(self, puzzle: Puzzle) -> Bool {
     and @known(headcount).all(bounds => bounds.is_possible())
     and @visits.size == puzzle.clues.size
     and every stretch, clue in puzzle.clues { visits_suit(@visits[stretch], clue, headcount) }
-    and @crossings_suit(puzzle)
+    and are_distinct(@crossings)
+    and @crossings.all(crossing => @crossing_suits(crossing, puzzle))
 }
 
-// Whoever is crossed off is crossed off once, is on their stretch's list and is in none of its
-// visits. Enough of that list are left.
-fn Notebook.crossings_suit(self, puzzle: Puzzle) -> Bool {
-  every at, crossing in @crossings {
-    not @crossings[..at].has(crossing)
-      and crossing.stretch < puzzle.clues.size
-      and puzzle.clues[crossing.stretch].unaccounted(puzzle.headcount()).has(crossing.person)
-      and not @visits[crossing.stretch].has(crossing.person)
-      and @spare(puzzle, crossing.stretch) >= 0
-  }
+fn are_distinct(crossings: [Crossing]) -> Bool {
+  claim result == crossings.all_distinct(crossing => crossing)
+
+  every at, crossing in crossings { not crossings[..at].has(crossing) }
+}
+
+fn Notebook.crossing_suits(self, crossing: Crossing, puzzle: Puzzle) -> Bool {
+  claim if @visits.size == puzzle.clues.size { result == @could_have_made(crossing, puzzle) }
+
+  (stretch, person) = (crossing.stretch, crossing.person)
+  stretch < puzzle.clues.size
+    and puzzle.clues[stretch].unaccounted(puzzle.headcount()).has(person)
+    and not @visits[stretch].has(person)
+    and @spare(puzzle, stretch) >= 0
 }
 
 fn visits_suit(visits: [Person?], clue: Clue, headcount: Size) -> Bool {
@@ -143,7 +160,7 @@ fn has_no_repeats(visits: [Person?]) -> Bool {
 }
 
 pub fn Notebook.write(edit self, mark: Mark) {
-  claim @marks.has(mark) and @visits == old @visits
+  claim @marks.has(mark) and @visits == old @visits and @crossings == old @crossings
   claim @disturbs_only_rivals(old self, mark)
   claim every other in old @marks {
     if other.limit.person != mark.limit.person { @marks.has(other) }
@@ -187,7 +204,7 @@ spec fn Mark.nearest(self, range: Range) -> Range {
 }
 
 pub fn Notebook.erase(edit self, mark: Mark) {
-  claim @visits == old @visits
+  claim @visits == old @visits and @crossings == old @crossings
   claim every other: Mark {
     @marks.has(other) == (other != mark and (old @marks).has(other))
   }
@@ -201,6 +218,7 @@ pub fn Notebook.erase(edit self, mark: Mark) {
 
 pub fn Notebook.toggle(edit self, mark: Mark) {
   claim @marks.has(mark) != (old @marks).has(mark) and @visits == old @visits
+  claim @crossings == old @crossings
   claim @disturbs_only_rivals(old self, mark)
   claim every other in old @marks {
     if other.limit.person != mark.limit.person { @marks.has(other) }
@@ -219,7 +237,13 @@ pub fn Notebook.toggle(edit self, mark: Mark) {
 // who's crossed off is refused, since a tab that missed a save may still offer them.
 pub fn Notebook.place(edit self, stretch: Size, turn: Size, visitor: Person?) {
   spec was_there = (old @visits)[stretch]
-  claim @changes_only(old self, stretch) and @visits[stretch][turn] == visitor
+  claim @changes_only(old self, stretch)
+  claim if visitor is some(person) and @is_crossed_off(stretch, person) {
+    @visits == old @visits
+  } else {
+    @visits[stretch][turn] == visitor
+  }
+
   claim every other, stayer in was_there {
     other == turn
       or @visits[stretch][other] == stayer
@@ -232,9 +256,10 @@ pub fn Notebook.place(edit self, stretch: Size, turn: Size, visitor: Person?) {
     }
   }
 
+  displaced = @visits[stretch][turn]
   if visitor is some(person) and @is_crossed_off(stretch, person) { return }
   edit visits = @visits[stretch]
-  if visitor is not none and visits.find(visitor) is some(was) { visits[was] = visits[turn] }
+  if visitor is not none and visits.find(visitor) is some(was) { visits[was] = displaced }
   visits[turn] = visitor
 }
 
@@ -247,6 +272,7 @@ pub spec fn is_offered(puzzle: Puzzle, stretch: Size, turn: Size, visitor: Perso
 
 pub spec fn Notebook.changes_only(self, earlier: Notebook, stretch: Size) -> Bool {
   @marks == earlier.marks
+    and @crossings == earlier.crossings
     and @visits.size == earlier.visits.size
     and every other, visits in earlier.visits {
       if other == stretch { @visits[other].size == visits.size } else { @visits[other] == visits }
@@ -316,16 +342,83 @@ pub fn Notebook.spare(self, puzzle: Puzzle, stretch: Size) -> Int {
 }
 
 pub fn Notebook.bring_back(edit self, stretch: Size, person: Person) {
+  claim @marks == old @marks and @visits == old @visits
+  claim every other: Crossing {
+    @crossings.has(other) == (other != Crossing { stretch, person } and (old @crossings).has(other))
+  }
+
+  claim every puzzle: Puzzle {
+    if (old self).is_playable(puzzle) { @is_playable(puzzle) }
+  }
+
   @crossings.retain(other => other != Crossing { stretch, person })
 }
 
 // Brings someone back, or else crosses them off and empties their visit. That's refused if there's
 // nobody to spare.
 pub fn Notebook.toggle_crossing(edit self, puzzle: Puzzle, stretch: Size, person: Person) {
+  claim @is_crossed_off(stretch, person)
+    == (not (old self).is_crossed_off(stretch, person) and (old self).spare(puzzle, stretch) > 0)
+
+  // No mark changes, nobody else is crossed off or brought back, and no other stretch changes.
+  claim @marks == old @marks and @visits.size == (old @visits).size
+  claim every other: Crossing {
+    other == Crossing { stretch, person } or @crossings.has(other) == (old @crossings).has(other)
+  }
+
+  claim every other, visits in old @visits { other == stretch or @visits[other] == visits }
+
+  // The only visit that changes is that of someone who has just been crossed off, which is emptied.
+  claim if (old self).is_playable(puzzle) {
+    every turn, visitor in (old @visits)[stretch] {
+      @visits[stretch][turn]
+        == if visitor == person and @is_crossed_off(stretch, person) { none } else { visitor }
+    }
+  }
+
+  claim if (old self).is_playable(puzzle)
+      and puzzle.clues[stretch].unaccounted(puzzle.headcount()).has(person) {
+    @is_playable(puzzle)
+  }
+
   if @is_crossed_off(stretch, person) { return @bring_back(stretch, person) }
   if @spare(puzzle, stretch) <= 0 { return }
   if @visits[stretch].find(person) is some(turn) { @place(stretch, turn, none) }
   @crossings.push(Crossing { stretch, person })
+  prove every other in 0..puzzle.clues.size {
+    @spare(puzzle, other) >= (old self).spare(puzzle, other) - Int(other == stretch)
+  } by {
+    costs_one_spare(old self, self, puzzle, Crossing { stretch, person }, other)
+  }
+}
+
+// A crossing leaves its own stretch at most one fewer to spare, and the others as many as before.
+proof fn costs_one_spare(
+  earlier: Notebook,
+  later: Notebook,
+  puzzle: Puzzle,
+  added: Crossing,
+  stretch: Size,
+) {
+  require later.crossings == earlier.crossings + [added] and stretch < puzzle.clues.size
+  claim later.spare(puzzle, stretch)
+    >= earlier.spare(puzzle, stretch) - Int(stretch == added.stretch)
+
+  listed = puzzle.clues[stretch].unaccounted(puzzle.headcount())
+  if stretch == added.stretch and listed.find(added.person) is some(at) {
+    count_differs_at(
+      listed,
+      at,
+      person => not earlier.is_crossed_off(stretch, person),
+      person => not later.is_crossed_off(stretch, person),
+    )
+  } else {
+    count_same(
+      listed,
+      person => not earlier.is_crossed_off(stretch, person),
+      person => not later.is_crossed_off(stretch, person),
+    )
+  }
 }
 
 // What the marks say of each person's range.

@@ -9,7 +9,12 @@ import ../rules/sample { cross_off_the_absent }
 import ../rules/setter { set_case }
 
 // Opens a case with its earlier hints in the notes, and has this one spelled out. The first is 1.
-pub fn told_hint(code: Str, number: Int, has_touch: Bool = false, crosses_off: Bool = false) -> BrowserTab {
+pub fn told_hint(
+  code: Str,
+  number: Int,
+  has_touch: Bool = false,
+  crosses_off: Bool = false,
+) -> BrowserTab {
   id = CaseId.parse(code) else panic("no such case")
   puzzle = set_case(id)
   var notes = Notebook.blank(puzzle)
