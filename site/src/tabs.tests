@@ -123,7 +123,7 @@ test "a move doesn't overwrite a save that the tab hadn't heard of" {
   expect tab.texts(css(".chosen")) == ["25", "19"]
 }
 
-type Move = mark | name | menu | hint | start_over | undo | redo
+type Move = mark | name | menu | cross | hint | start_over | undo | redo
 
 fn make(move: Move, tab: BrowserTab) {
   match move {
@@ -132,6 +132,11 @@ fn make(move: Move, tab: BrowserTab) {
     :menu => {
       tab.click("Monday afternoon, 2nd visit")
       tab.click(role(:option, "Eva"))
+    }
+    :cross => {
+      tab.click("1 unseen on Friday morning")
+      tab.click(role(:menuitemcheckbox, "Finn"))
+      tab.press("escape")
     }
     :hint => tab.click(css("#hint-button"))
     :start_over => tab.click("Start over")
