@@ -67,11 +67,13 @@ The rules are in site/src/rules, which has no vars or views. Rule 2 is kept by t
 - Every case keeps rules 3, 4 and 5, and its readings and witnesses tell the truth. The setter makes up weeks at random, and each is checked as it's made. What's proved is that a week that passes the check keeps those rules (puzzle.stet). fairness.stet states them a second time, without the check's definitions, so a slip in one of those fails a proof.
 - The same check makes sure that each count of unseen visitors is right, and that each real visitor is given or can be chosen (puzzle.stet, and again in fairness.stet).
 - The solver never rules out a limit or an order that fits the clues (bounds.stet, solver.stet).
-- Notes stay *playable*: the marks could all be true, the given visits are untouched, the other visits hold only people who are on offer, and nobody is twice in a stretch. Blank notes are playable, and so are they after any mark on a suspect, any choice from a visit's menu, any press of a name, and any hint (notebook.stet, hints.stet).
+- Notes stay *playable*: the marks could all be true, the given visits are untouched, the other visits hold only people who are on offer, nobody is twice in a stretch, and those crossed off keep the next rule. Blank notes are playable, and so are they after any mark on a suspect, any choice from a visit's menu, any press of a name under a chart or in a list, and any hint (notebook.stet, hints.stet).
+- In playable notes, nobody who's crossed off is in a visit of that stretch, or was seen or given there, and at least as many stay uncrossed as went unseen. That limit never stops you from crossing off someone who didn't pass, unless you've crossed off someone who did (crossing_off.stet).
+- A stretch's list has just those who are neither seen nor given, in the suspects' order (clues.stet). Pressing a name there brings that person back, or else crosses them off if anyone can be spared. It changes no mark, no other crossing, and no visit but that of someone who has just been crossed off, which it empties. Marks and visits never change who's crossed off (notebook.stet).
 - Marking a limit leaves the visits in place, and adds no other mark. It only removes a mark of the same kind on that limit, or one that couldn't be true along with it. Pressing a name puts that person in or takes them out. It only displaces a guess, and only when no visit is empty.
 - A case counts as solved just when every visit is right, and the marks leave each person only their real range (notebook.stet).
 - A suspect's summary allows just the ranges that the marks do. It gives a range when they leave only one, and otherwise has just the limits that are marked, each by its own marks (summary.stet). Putting it in words is only tested.
-- A hint points out a mistake just when the notes have one, and it's a real one. Any other hint is true, and follows from the player's marks and the one stretch that it names. Taking a hint writes down what it said, and notes with no mistake still have none (hints.stet). That's what a hint means. Its words are only tested.
+- A hint points out a mistake just when the notes have one, in a mark, a visit or a crossing, and it's a real one. Any other hint is true, and follows from the player's marks and the one stretch that it names. Taking a hint writes down what it said, and notes with no mistake still have none (hints.stet). That's what a hint means. Its words are only tested.
 - A working has every order that the witnesses allow in exactly one line, and no other order. Its total, and the count in each shared line, are right. Whatever ranges the marks allow, an order that ends at the reading is in the first group, with its temperatures and its limit among those that its line gives. An order said to miss does miss, and the dial stays within what its line gives (working.stet, clues.stet). That the lines give no more than that is only tested.
 - However the notes are finished, the dial stays inside the path worked out for the chart, a reading called explained is met, and one called missed is missed (trace.stet).
 - Playable notes that are put in the casebook come back unchanged. The other cases keep their notes and their order, and only the one played longest ago is dropped, once there are 200. Whatever the casebook holds, a case opens with playable notes (casebook.stet). Reading it from the browser's text is only tested.
@@ -88,12 +90,13 @@ The rules are in site/src/rules, which has no vars or views. Rule 2 is kept by t
 - That a link goes on meaning the same case. site/src/published.tests pins the first 300 cases of each level and three late ones (365, 65,537 and 999,999), with their suspects' names, and one saved casebook. A case is set afresh from its link, which has no version, so a change to the setter that alters only other cases would still pass.
 - That there's always a next hint, and that hints lead all the way to the answer, from blank, half-finished or mistaken notes.
 - That each order in a working's first group really can end at the reading, that no line gives a temperature too many, and that the lines are grouped and sorted as above. A slow model checks those by trying every range. That a hint gets the working of its own stretch and limit is only tested too, and so are the working's words.
-- That looking at an order changes nothing else, and where the focus goes. What's in view along with a pressed line is measured in Chromium, on five hints.
+- That looking at an order changes nothing else, and where the focus goes. What's in view along with a pressed line is measured in Chromium, on six hints.
+- That the list, the menus and the words under the button show who's crossed off, and that the last names can't be pressed. That notes from before still open, and that rightly crossing people off changes no hint.
 - That a reading gets a verdict whenever the notes settle it.
 - The replay and the totals at the end.
 - That a damaged entry costs no other case its notes, and that tabs don't overwrite each other's work, even one that missed a save.
-- That every stop of the Tab key shows the focus, in light and dark (test/focus.py).
-- That no visit overlaps another, and each is under its column and at least 24 pixels each way. That's measured in Chromium, on three busy cases at 13 widths from 360 pixels up. The day buttons are tried there too.
+- That every stop of the Tab key, and a name in the list of who didn't pass, shows the focus, in light and dark (test/focus.py).
+- That no visit overlaps another, and each is under its column and at least 24 pixels each way. That's measured in Chromium, on three busy cases at 13 widths from 360 pixels up. The day buttons are tried there too, and the names of those crossed off are measured.
 - The words of hints, the charts, undo, and all else that the page draws or does.
 
 ## Stet's parts
@@ -102,5 +105,6 @@ The page uses the look, icons, dialog, menus, tooltips, shortcuts, list_keys and
 
 - extra/sortable orders a full list, but a lineup has empty visits, visits that can't move, and strangers to name.
 - widgets/range_slider always has both ends set, but a limit can be unknown, or only bounded.
+- widgets/combobox's MultiSelect picks by typing into a field, but "Who didn’t pass?" has at most six names and opens from a button, so it's a menu of checkboxes.
 - widgets/tabs shows one panel for a choice that the app keeps, but the days all stay in the page, and the marked button follows their scrolling.
 - extra/data_table, since nothing here is a table, and the working's lines are sentences. The ranking at the end is a bar chart.
