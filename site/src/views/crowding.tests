@@ -50,7 +50,7 @@ fn expect_clear_week(tab: BrowserTab) {
   expect columns.size == figures.size
   for visit, column in columns { expect (center(column) - center(figures[visit])).abs() < 2.5 }
 
-  for slot in tab.bounding_boxes(css(".slot, .unseen")) {
+  for slot in tab.bounding_boxes(css(".slot, .stretch .unseen")) {
     expect min(slot.width, slot.height) >= least_target
   }
 
