@@ -59,41 +59,55 @@ The brief leaves these open, so they're this page's own choices. The dial runs f
 
 ## What's proved, and what's only tested
 
-The rules are in site/src/rules, which has no vars or views. Rule 2 is kept by the types. A proof is about calls that return, and says nothing of what the page draws.
+The proofs are in site/src/rules, in the files named below. They cover what the rules work out, and not the page around them. So it's only tested that each button makes the right move, and that the page draws and words the results rightly. Nor do they show that a calculation ever finishes.
 
-**Proved**
+**Proved of every case**
 
-- Rule 1, for every range and setting of the dial (dial.stet).
-- Every case keeps rules 3, 4 and 5, and its readings and witnesses tell the truth. The setter makes up weeks at random, and each is checked as it's made. What's proved is that a week that passes the check keeps those rules (puzzle.stet). fairness.stet states them a second time, without the check's definitions, so a slip in one of those fails a proof.
-- The same check makes sure that each count of unseen visitors is right, and that each real visitor is given or can be chosen (puzzle.stet, and again in fairness.stet).
+- The dial moves as rule 1 says, for every range and setting (dial.stet). Rule 2 is kept by the types.
+- Every case keeps rules 3, 4 and 5. Its readings, witnesses and counts of unseen visitors tell the truth, and each real visitor is given or can be chosen. The setter makes up weeks at random and checks each one, so what's proved is that any week that passes the check is like that (puzzle.stet, and independently in fairness.stet).
 - The solver never rules out a limit or an order that fits the clues (bounds.stet, solver.stet).
-- Notes stay *playable*: the marks could all be true, the given visits are untouched, the other visits hold only people who are on offer, nobody is twice in a stretch, and those crossed off keep the next rule. Blank notes are playable, and so are they after any mark on a suspect, any choice from a visit's menu, any press of a name under a chart or in a list, and any hint (notebook.stet, hints.stet).
-- In playable notes, nobody who's crossed off is in a visit of that stretch, or was seen or given there, and at least as many stay uncrossed as went unseen. That limit never stops you from crossing off someone who didn't pass, unless you've crossed off someone who did (crossing_off.stet).
-- A stretch's list has just those who are neither seen nor given, in the suspects' order (clues.stet). Pressing a name there brings that person back, or else crosses them off if anyone can be spared. It changes no mark, no other crossing, and no visit but that of someone who has just been crossed off, which it empties. Marks and visits never change who's crossed off (notebook.stet).
-- Marking a limit leaves the visits in place, and adds no other mark. It only removes a mark of the same kind on that limit, or one that couldn't be true along with it. Pressing a name puts that person in or takes them out. It only displaces a guess, and only when no visit is empty.
-- A case counts as solved just when every visit is right, and the marks leave each person only their real range (notebook.stet).
-- A suspect's summary allows just the ranges that the marks do. It gives a range when they leave only one, and otherwise has just the limits that are marked, each by its own marks (summary.stet). Putting it in words is only tested.
-- A hint points out a mistake just when the notes have one, in a mark, a visit or a crossing, and it's a real one. Any other hint is true, and follows from the player's marks and the one stretch that it names. Taking a hint writes down what it said, and notes with no mistake still have none (hints.stet). That's what a hint means. Its words are only tested.
-- A working has every order that the witnesses allow in exactly one line, and no other order. Its total, and the count in each shared line, are right. Whatever ranges the marks allow, an order that ends at the reading is in the first group, with its temperatures and its limit among those that its line gives. An order said to miss does miss, and the dial stays within what its line gives (working.stet, clues.stet). That the lines give no more than that is only tested.
-- However the notes are finished, the dial stays inside the path worked out for the chart, a reading called explained is met, and one called missed is missed (trace.stet).
-- Playable notes that are put in the casebook come back unchanged. The other cases keep their notes and their order, and only the one played longest ago is dropped, once there are 200. Whatever the casebook holds, a case opens with playable notes (casebook.stet). Reading it from the browser's text is only tested.
 - A case's code, such as `warm-12`, reads back as the same level and number (level.stet).
-- The ending ranks everyone by their totals, and blames just those who tie for the top (story.stet). Its sentence is only tested, for every way that an office can tie.
+
+**Proved of your notes** (notebook.stet, unless another file is named)
+
+- Notes start out *playable*, and stay so after any mark, visit, crossing off or hint (with hints.stet and crossing_off.stet). That means:
+  - The marks could all be true together.
+  - Given visits are untouched, the others hold only people who could be chosen there, and nobody is twice in a stretch.
+  - Nobody who's crossed off in a stretch is in one of its visits, or was seen or given there.
+  - At least as many people stay uncrossed as went unseen.
+- Marking a limit changes no visit, and adds no other mark. It only removes a mark of the same kind on that limit, or one that couldn't be true along with it.
+- Pressing a name under a chart puts that person in the stretch, or takes them out. It only pushes out someone who wasn't seen, and only when no visit is empty. Which visit they get is only tested.
+- "Who didn’t pass?" lists just those who are neither seen nor given, in the suspects' order (clues.stet).
+- Pressing a name in that list brings that person back, or else crosses them off and empties their visit, if enough others are left. It changes nothing else in your notes. Marks and visits never change who's crossed off.
+- You can always cross off someone who didn't pass, unless you've crossed off someone in that stretch who did (crossing_off.stet).
+- The summary beside a suspect allows just the ranges that your marks do. It gives the range once only one is left, and until then just the limits that you've marked (summary.stet).
+- However you finish your notes, the dial stays inside the path worked out for the chart, a reading called explained is met, and one called missed is missed (trace.stet).
+- A case counts as solved just when every visit is right, and the marks leave each person only their real range.
+- Notes that are put in the casebook, which is the list of saved cases, come back unchanged. The other cases keep theirs, except that the 201st pushes out the one played longest ago. Whatever the casebook holds, a case opens with playable notes (casebook.stet). Writing the casebook to the browser, and reading it back, are only tested.
+
+**Proved of hints and the ending**
+
+- A hint points out a mistake just when a mark, a visit or a crossing is wrong, and it's a real one. Any other hint is true, and follows from your marks and the one stretch that it names (hints.stet).
+- Taking a hint writes down what it said, and puts no mistake in notes that had none (hints.stet). That it leaves the rest of your notes alone isn't proved.
+- The working behind a hint has every order that the witnesses allow in exactly one line, and no other order. It counts those orders rightly, in all and in each line that stands for several (working.stet, clues.stet).
+- The working never dismisses an order that your marks would let end at the reading, and its lines never leave out a temperature that could occur that way (working.stet). That it keeps no order or temperature too many is only tested. So in "Orders that can end at 22°: 2 of 6", the 6 is proved and the 2 is tested.
+- The ending ranks everyone by their total, and blames just those who tie for the top (story.stet). Adding up how far each person turned the dial is only tested.
 
 **Checked as the page runs**
 
-- Each save checks that the notes are playable. So if a view ever made a move that the proofs don't cover, that move would fail, and the earlier notes would stay.
+- Each save checks that the notes are playable. If they aren't, the move fails and the earlier notes stay. That wouldn't catch a wrong move that left them playable.
 
 **Only tested**
 
-- That the setter soon finds a week that passes, of the size that its level promises, and gives no more visits than it should. The proofs take each stretch's first reading as told, so that it's the one drawn at the end of the stretch before is only tested too.
+- That the setter soon finds a week that passes, of the size that its level promises, and gives no more visits than it should.
+- That each stretch begins at the reading that ended the one before, on the same day. The proofs take that for granted.
 - That a link goes on meaning the same case. site/src/published.tests pins the first 300 cases of each level and three late ones (365, 65,537 and 999,999), with their suspects' names, and one saved casebook. A case is set afresh from its link, which has no version, so a change to the setter that alters only other cases would still pass.
 - That there's always a next hint, and that hints lead all the way to the answer, from blank, half-finished or mistaken notes.
 - That each order in a working's first group really can end at the reading, that no line gives a temperature too many, and that the lines are grouped and sorted as above. A slow model checks those by trying every range. That a hint gets the working of its own stretch and limit is only tested too, and so are the working's words.
 - That looking at an order changes nothing else, and where the focus goes. What's in view along with a pressed line is measured in Chromium, on six hints.
 - That the list, the menus and the words under the button show who's crossed off, and that the last names can't be pressed. That notes from before still open, and that rightly crossing people off changes no hint.
 - That a reading gets a verdict whenever the notes settle it.
-- The replay and the totals at the end.
+- The replay and the totals at the end, and the ending's sentence for every way that an office can tie.
 - That a damaged entry costs no other case its notes, and that tabs don't overwrite each other's work, even one that missed a save.
 - That every stop of the Tab key, and a name in the list of who didn't pass, shows the focus, in light and dark (test/focus.py).
 - That no visit overlaps another, and each is under its column and at least 24 pixels each way. That's measured in Chromium, on three busy cases at 13 widths from 360 pixels up. The day buttons are tried there too, and the names of those crossed off are measured.
