@@ -23,3 +23,27 @@ Each of these loses a player's notes, or opens the wrong case, without a word. T
 3. **A killed browser loses the latest moves.** A mark made 1 second before the kill was lost, and one made 8 seconds before was kept. README.md allows for a minute.
 4. **Damaged notes open blank.** One bad crossing or mark costs that case all its notes, and the next move overwrites them. If the saved text is cut short, every case opens blank. It took editing the storage by hand to cause either. Should the page say so?
 5. **A mistyped link opens another case.** `?case=Warm-3`, or `?case=warm-3.` with a sentence's full stop, opens the case that you last played, or Mild 1, and rewrites the address. Should the page say that it couldn't find the case?
+
+## 2027-01-09, a second review, at 89ded1c
+
+**No bug found.** This one looked where the review above didn't.
+
+### What was tried
+
+The first item ran the project's own rules in a scratch program. The rest was on the built page, in Chromium alone, with touch emulated.
+
+- **Rare cases.** Every Mild case, and the first 200,000 Warm, 100,000 Heated and 50,000 Boiling, were set and then solved from blank notes by hints alone. None panicked or got stuck, and none took over 40 hints. The slowest to set, Boiling 8299, opens on the page in a quarter of a second.
+- **Taps and clicks.** 12 cases were crossed off, filled in and solved by pressing points on the screen, in six windows from 320 to 1366 pixels wide, two of them phones held sideways. Their finished charts' readings, paths, pulls and limits agreed with a separate model. Mild 7's replay was read through, and then stopped, restarted and interrupted by Undo.
+- **Keyboard.** Every stop of Tab and Shift+Tab comes into view by itself, in eight windows, even where the days slide. Also tried: typing a name in a menu or the list, Ctrl+Z once the focused button is disabled, and holding Enter on Hint, which gives away only the first nudge.
+- **Crossing off along with the working.** About 4,500 pressed lines, in 85 cases, were in view with their chart and visits, both with nobody crossed off and with everyone who didn't pass. 45 of the cases were picked for their crowded days. All were at 390 by 844, and 12 at 1366 by 800 too.
+- **The browser's settings.** Blocked storage (play goes on, and the page says that it can't save), forced colors, larger text, and the controls' names for a screen reader.
+
+### For the owner to decide
+
+None of these breaks a rule in README.md, so they aren't counted as bugs. They're numbered on from the list above.
+
+6. **A mark can move the degrees, so pressing the same spot again makes a second mark.** The panel says "Press a degree to mark it, and again to erase it." On a blank Mild 1 at 390 by 844, tap 20 for Ada's highest. An objection appears under the chart, and the degrees drop 43 pixels. A tap on the same spot, a second or two later, marks her lowest, and she reads "20° to 20°". At 1366 by 800, on Warm 1, press Hint and Tell me, and then 20 for Ada's lowest. The hint closes, the degrees rise 84 pixels, and the same spot marks Ben's lowest. Undo mends both. Should the degrees stay put?
+7. **Rolling the site back loses every crossing.** Cross off Ada on Heated 1's Monday morning. Serve the page from cf278d8, which is before crossing off, and make one move in Mild 1. With today's page served again, Heated 1 has its marks but no "not Ada", and nothing is said. Does a rollback need to be safe?
+8. **A few cases have nobody unseen**, though SPEC.md speaks of partial lists. Warm 3420 and Boiling 13999 name every visitor. So do 141 of the first 200,000 Warm cases, and no other case that was set. Boiling also has fewer unseen visitors than Heated, about 7 a case against 8. Should each level have a minimum? That would change those cases for anyone who has their links or notes.
+9. **On a phone held sideways, Hint scrolls its own words out of sight.** On Mild 1 at 740 by 360, with Hint in the middle of the screen, press it. The day comes into view with its stretch outlined, and the hint's words end up below the screen. At 667 by 320 the button does too. Should the words come first where both won't fit?
+10. **Very large text doesn't fit a phone.** With the browser's font size at 24 pixels in place of 16, a window 360 wide gets a page over 450 wide. The degrees run together as "161718…", and the suspects' panel has to be scrolled sideways. Should that size be supported?
