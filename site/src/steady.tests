@@ -1,0 +1,69 @@
+// A pressed degree stays where it is, which only Chromium can tell.
+import test_tabs { BoundingBox, BrowserTab, css, open_blank_tab, wait }
+
+with test_tabs
+
+fn open_at(code: Str, width: Int, height: Int, has_touch: Bool) -> BrowserTab {
+  tab = open_blank_tab()
+  if has_touch { tab.add_touch_screen() }
+  tab.resize(width, height)
+  tab.visit("/?case={code}")
+  tab
+}
+
+// Presses whatever is in the middle of this box on the screen, without scrolling to it.
+fn press_spot(tab: BrowserTab, spot: BoundingBox, has_touch: Bool) {
+  x = spot.x + spot.width / 2.0
+  y = spot.y + spot.height / 2.0 - tab.bounding_box(css("body")).y
+  if has_touch {
+    tab.finger_down(css("body"), x, y)
+    tab.finger_up()
+  } else {
+    tab.point_at(css("body"), x, y)
+    tab.pointer_down()
+    tab.pointer_up()
+  }
+
+  wait(1s)
+}
+
+fn expect_at(tab: BrowserTab, degree: Str, spot: BoundingBox) {
+  box = tab.bounding_box(degree)
+  expect (box.x - spot.x).abs() <= 2.0 and (box.y - spot.y).abs() <= 2.0
+}
+
+fn scroll_to_height(tab: BrowserTab, degree: Str, y: F64) {
+  tab.scroll_by(css("html"), 0.0, tab.bounding_box(degree).y - y)
+  wait(1s)
+}
+
+test "a degree stays under the finger as an objection comes and goes" {
+  set_time_limit(120s)
+  tab = open_at("mild-1", 390, 844, true)
+  degree = "Ada’s highest is exactly 20°"
+  scroll_to_height(tab, degree, each(844.0 - tab.bounding_box(degree).height, 422.0))
+  spot = tab.bounding_box(degree)
+  for (words, objections) in [("highest 20°", 1), ("range unknown", 0)] {
+    press_spot(tab, spot, true)
+    expect tab.texts(css(".range"))[0] == words
+      and tab.count(css("#day-0 .objection")) == objections
+    expect_at(tab, degree, spot)
+  }
+}
+
+test "a degree stays where it is as its press ends a hint" {
+  set_time_limit(120s)
+  (width, height, has_touch) = each((1366, 800, false), (390, 844, true))
+  tab = open_at("warm-1", width, height, has_touch)
+  for button in ["Hint", "Tell me", "Why?"][..each(1..=3)] { tab.click(button) }
+  degree = "Ada’s lowest is exactly 20°"
+  tab.hover(degree)
+  spot = tab.bounding_box(degree)
+  for words in ["lowest 20°", "range unknown"] {
+    press_spot(tab, spot, has_touch)
+    expect tab.texts(css(".range"))
+      == [Text(words), "range unknown", "range unknown", "range unknown"]
+    expect tab.count(css("#hint")) == 0
+    expect_at(tab, degree, spot)
+  }
+}
