@@ -49,6 +49,12 @@ class Browser:
         self.call("Emulation.setDeviceMetricsOverride",
                   width=width, height=height, deviceScaleFactor=1, mobile=False)
 
+    def set_touch_screen(self, has_touch):
+        self.call("Emulation.setTouchEmulationEnabled", enabled=has_touch)
+
+    def set_font_size(self, pixels):
+        self.call("Page.setFontSizes", fontSizes={"standard": pixels})
+
     def settle(self):
         self.run("new Promise(requestAnimationFrame)"
                  ".then(() => document.getAnimations().forEach(each => each.finish()))")
