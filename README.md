@@ -11,6 +11,7 @@ It's written in Stet, whose pages are experimental.
 ## Playing
 
 - Press a degree to mark a suspect's limit. **At least** and **At most** record what you only half know.
+- A pressed degree stays within two pixels of where it was, unless the press brings up or takes away the ending. So pressing the same spot again erases the mark. The page scrolls to make up for an objection or a hint that comes or goes. Where it can't, room is left above the suspects, until you change a visit, ask for a hint or open another case.
 - The words beside a suspect say only what follows from your marks. They're "range unknown" with no marks, and "22° to 24°" once the marks settle both limits. Otherwise they name just the limits that you've marked, each by its own marks, as in "lowest 19–21°, highest 23° or more". Marks that leave a limit one value give that value, so "at least 28°" reads "28°".
 - Press the names under a chart in the order that they came, or press a visit to pick someone.
 - Each day's chart draws the dial's path from your notes, and says where they miss a reading. A key follows Friday, or comes below the suspects wherever the days slide sideways.
@@ -110,6 +111,7 @@ The proofs are in site/src/rules, in the files named below. They cover what the 
 - The replay and the totals at the end, and the ending's sentence for every way that an office can tie.
 - That a damaged entry costs no other case its notes, and that tabs don't overwrite each other's work, even one that missed a save.
 - That every stop of the Tab key, and a name in the list of who didn't pass, shows the focus, in light and dark (test/focus.py).
+- That a pressed degree stays where it was. That's measured in Chromium, on about 350 presses in 11 windows, with drawn notes, hints, scrolls and font sizes (test/steady.py).
 - That no visit overlaps another, and each is under its column and at least 24 pixels each way. That's measured in Chromium, on three busy cases at 13 widths from 360 pixels up. The day buttons are tried there too, and the names of those crossed off are measured.
 - The words of hints, the charts, undo, and all else that the page draws or does.
 

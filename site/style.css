@@ -17,7 +17,18 @@
   --wrong: light-dark(#c2271d, #ff8d82);
 }
 
+/* A scroll bar that came or went with an objection would move the degrees sideways. The layer lets
+   the look stop the scrolling behind a dialog. */
+@layer base { html { overflow-y: scroll; } }
+
 body { background: var(--desk); color: var(--ink); }
+
+/* The look leaves room under the page for its notice of a failed save. Down there, the suspects'
+   panel would rise and fall with the week's last line, so the week has that room instead. */
+@media (width >= 52rem) {
+  body:has(> #notices > p) { padding-bottom: 0; --notice-room: 6rem; }
+}
+
 h2, h3 { font-family: var(--font-heading); }
 
 .sheet {

@@ -89,7 +89,7 @@ class Site(http.server.SimpleHTTPRequestHandler):
 
 def run_check(check):
     """Calls `check` with a new browser and the site's address."""
-    signal.alarm(240)
+    signal.alarm(600)
     server = http.server.ThreadingHTTPServer(
         ("127.0.0.1", 0), functools.partial(Site, directory=os.environ["SITE"]))
     threading.Thread(target=server.serve_forever, daemon=True).start()

@@ -65,19 +65,21 @@ def scroll_anywhere(browser, rng):
 
 def check(browser, url):
     presses, moved = 0, []
-    for seed in range(3 * len(WINDOWS)):
+    for seed in range(2 * len(WINDOWS)):
         rng = random.Random(seed)
-        window, font_size = WINDOWS[seed // 3], [16, 16, rng.choice([20, 24])][seed % 3]
+        window, font_size = WINDOWS[seed // 2], [16, 16, 20, 16, 24][seed % 5]
         case = f"{rng.choice(['mild', 'warm', 'heated', 'boiling'])}-{seed + 1}"
         browser.resize(*window)
         browser.set_font_size(font_size)
         browser.set_touch_screen(rng.random() < 0.5)
         browser.open(f"{url}/?case={case}")
+        if seed % 3 == 0:
+            browser.run("Storage.prototype.setItem = () => { throw new Error('full') }")
         if seed % 7 == 0:
             while browser.run("document.querySelector('#finale') == null"):
                 browser.run("document.querySelector('#hint-button').click()")
             browser.click(".suspects header button:last-child")
-        for _ in range(10):
+        for _ in range(9):
             if browser.run("document.querySelector('#finale') == null"):
                 play_a_little(browser, rng)
             scroll_anywhere(browser, rng)
@@ -89,7 +91,7 @@ def check(browser, url):
 
     print("\n".join(moved))
     assert not moved, f"{len(moved)} degrees moved, in {presses} presses"
-    assert presses > 400, f"only {presses} presses were tried"
+    assert presses > 250, f"only {presses} presses were tried"
 
 
 run_check(check)

@@ -1,3 +1,5 @@
+.page { min-height: calc(100dvh + var(--reach)); }
+
 main {
   display: grid;
   grid-template-columns: minmax(0, 1fr) 25rem;
@@ -15,6 +17,10 @@ aside {
   top: 1rem;
   max-height: calc(100dvh - 2rem);
   overflow-y: auto;
+
+  /* A scroll bar that came or went with a hint would move the degrees sideways. */
+  scrollbar-gutter: stable;
+  scrollbar-width: thin;
   border-radius: 0.75rem;
 }
 
@@ -23,6 +29,6 @@ aside {
 /* At the same width, week.css makes the days slide sideways, and hides the key that follows them. */
 @media (width < 52rem) {
   main { grid-template-columns: minmax(0, 1fr); gap: 0.6rem; padding: 0.6rem; }
-  aside { position: static; max-height: none; }
+  aside { position: static; max-height: none; scrollbar-gutter: auto; }
   .last-key { display: block; }
 }

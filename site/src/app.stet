@@ -2,6 +2,7 @@ import widgets/shortcuts { Command }
 import widgets/tooltips { Tooltips }
 import ./game
 import ./inquiry
+import ./steady
 import ./views/finale { Finale }
 import ./views/hint_box { HintBox }
 import ./views/legend { Legend }
@@ -22,6 +23,7 @@ view Page() {
 
   <div
     class="page"
+    style.--reach="{steady.reach}px"
     on.focusin={inquiry.note_focus()}
     on.keydown={match @listener.press(event, commands) {
       some(:undo) => game.undo()
@@ -41,6 +43,6 @@ view Page() {
 view Case() {
   if game.is_solved { <Finale/> }
   <Week/>
-  <aside><HintBox/><Suspects/></aside>
+  <aside id="panel"><HintBox/><Suspects/></aside>
   <Legend class="last-key"/>
 }

@@ -124,10 +124,9 @@ fn change(make_change: fn(edit Notebook)) {
   if not @is_as_left { @history.clear() }
   @history.record(@notes)
 
-  // Crossing off never solves a case, and its list stays open.
-  keeps_focus = draft.crossings != @notes.crossings
+  was_solved = @is_solved
   save(draft)
-  if @is_solved and not keeps_focus { Window.focus("finale") }
+  if @is_solved and not was_solved { Window.focus("finale") }
 }
 
 fn save(draft: Notebook) {

@@ -67,3 +67,32 @@ test "a degree stays where it is as its press ends a hint" {
     expect_at(tab, degree, spot)
   }
 }
+
+test "a mark that leaves a case solved doesn't go to the ending" {
+  set_time_limit(120s)
+  tab = open_at("mild-1", 390, 844, false)
+  while tab.count(css("#finale")) == 0 { tab.click(css("#hint-button")) }
+  expect tab.is_focused(css("#finale"))
+  tab.click("At least")
+  degree = "Finn’s lowest is at least 17°"
+  tab.hover(degree)
+  spot = tab.bounding_box(degree)
+  press_spot(tab, spot, false)
+  expect tab.attribute(degree, "aria-pressed") == "true" and tab.count(css("#finale")) == 1
+  expect_at(tab, degree, spot)
+}
+
+fn room_above_suspects(tab: BrowserTab) -> F64 {
+  hint_box = tab.bounding_box(css(".hint-box"))
+  tab.bounding_box(css(".suspects")).y - hint_box.y - hint_box.height
+}
+
+test "the room that a hint leaves on a laptop goes with a visit, another case or a hint" {
+  set_time_limit(120s)
+  tab = open_at("warm-1", 1366, 800, false)
+  usual = room_above_suspects(tab)
+  for button in ["Hint", "Tell me", "Ada’s lowest is exactly 20°"] { tab.click(button) }
+  expect room_above_suspects(tab) > usual + 50.0
+  tab.click(each("Ada, seen on Tuesday morning", "Next case", "Hint"))
+  expect (room_above_suspects(tab) - usual).abs() < 1.0
+}

@@ -4,6 +4,7 @@ import ../game
 import ../rules/dial { Lineup }
 import ../rules/hints { Hint }
 import ../rules/notebook { Mark }
+import ../steady
 import ../wording { ordinals, stretch_name }
 import ./why { Why }
 
@@ -21,6 +22,7 @@ pub view HintBox() {
   fn go_on() {
     if game.hint is none {
       @is_spelled_out = false
+      steady.give_room_back()
       game.ask_for_hint()
     } else if @is_spelled_out {
       game.follow_hint()

@@ -4,13 +4,14 @@ import ../game
 import ../rules/dial { Degrees, End, Limit, Person, dial_max, dial_min }
 import ../rules/notebook { Mark, Relation }
 import ../rules/summary { summarize }
+import ../steady
 import ../wording { summary_phrases }
 import ./face { Face }
 
 pub view Suspects() {
   var pen = Relation.exactly
 
-  <section class="suspects sheet" aria-label="The suspects">
+  <section class="suspects sheet" aria-label="The suspects" style.margin-top="{steady.gap}px">
     <header>
       <h2>"Suspects"</h2>
       <div class="segmented" role="group" aria-label="Mark a limit as">
@@ -55,7 +56,13 @@ view Scale(limit: Limit, pen: Relation) {
   fn move_focus(move: list_keys.Move) {
     count = dial_max - dial_min + 1
     next = list_keys.item_after(move, @current - dial_min, count, :stop, _ => true) else return
-    Window.focus("degree-{limit.person}-{limit.end.name}-{dial_min + next}")
+    Window.focus(degree_id(limit, dial_min + next))
+  }
+
+  action press(mark: Mark) {
+    overlap if running
+
+    await steady.hold("#{degree_id(limit, mark.degrees)}", () => game.toggle_mark(mark))
   }
 
   <div
@@ -73,7 +80,7 @@ view Scale(limit: Limit, pen: Relation) {
     for degrees in dial_min..=dial_max {
       mark = Mark { limit, relation: pen, degrees }
       <button
-        id="degree-{limit.person}-{limit.end.name}-{degrees}"
+        id={degree_id(limit, degrees)}
         class="plain"
         class.chosen={@span.exact() == degrees}
         class.ruled-out={not @span.has(degrees)}
@@ -82,10 +89,14 @@ view Scale(limit: Limit, pen: Relation) {
         aria-pressed={game.notes.marks.has(mark)}
         tabindex={if degrees == @current { 0 } else { -1 }}
         on.focus={@current = degrees}
-        on.click={game.toggle_mark(mark)}
+        on.click={press(mark)}
       >
         "{degrees}"
       </button>
     }
   </div>
+}
+
+fn degree_id(limit: Limit, degrees: Int) -> HtmlName {
+  "degree-{limit.person}-{limit.end.name}-{degrees}"
 }

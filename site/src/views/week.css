@@ -2,6 +2,7 @@
   display: grid;
   grid-template-columns: repeat(auto-fill, minmax(22rem, 1fr));
   gap: 1rem;
+  margin-bottom: var(--notice-room, 0);
 }
 
 .day-buttons { display: none; }

@@ -1,10 +1,10 @@
 // The Why? button, and the working that it opens.
-import page
 import ../game
 import ../inquiry
 import ../rules/bounds { Span }
 import ../rules/dial { Lineup }
 import ../rules/working { DeadEnd, Fit, Working }
+import ../steady { pixels, top_of }
 import ../wording { span_text }
 
 pub view Why(working: Working) {
@@ -54,7 +54,7 @@ view Line(order: Lineup, children: view(), ...li) {
     inquiry.toggle_order(order)
     await next_draw()
     scrolled = top_of("#working") - before - top_of("html")
-    Window.scroll("html", 0, scrolled.round().to_int() else panic("the page has no height"))
+    Window.scroll("html", 0, pixels(scrolled))
     if inquiry.order == order {
       Window.scroll_into_view("order-{@people}")
       game.show_hinted_day()
@@ -72,8 +72,6 @@ view Line(order: Lineup, children: view(), ...li) {
     </button>
   </li>
 }
-
-fn top_of(selector: Str) -> F64 { page.rect(selector)?.y else panic("{selector} isn't drawn") }
 
 fn steps(order: Lineup, leaves: [Span]) -> Text {
   said =
