@@ -1,5 +1,5 @@
 import json
-import test_tabs { css, open_blank_tab, open_tab }
+import test_tabs { BrowserTab, css, open_blank_tab, open_tab, role }
 
 with test_tabs
 
@@ -145,4 +145,33 @@ test "the arrows step through the cases, and a level reopens the one last played
   expect tab.address() == "/?case=warm-1"
   tab.click("Mild")
   expect tab.address() == "/?case=mild-3" and tab.texts(css(".chosen")) == ["20"]
+}
+
+// Ada's range, and Monday morning's crossings and visit.
+fn heated_notes(tab: BrowserTab) -> List<Text> {
+  [tab.texts(css(".range"))[0]] + tab.texts(css("#stretch-0 :is(.crossed-off, .name)"))
+}
+
+test "starting over can be undone after a reload, and after a move in another case" {
+  set_time_limit(120s)
+  tab = open_tab("/?case=heated-1")
+  for target in ["Ada’s lowest is exactly 20°", "1 unseen on Monday morning"] { tab.click(target) }
+  tab.click(role(:menuitemcheckbox, "Gus"))
+  tab.press("escape")
+  tab.click("Monday morning, 1st visit")
+  tab.click(role(:option, "Eva"))
+  tab.click("Start over")
+  tab.reload()
+  for target in [Text("Next case"), css("#degree-0-high-25"), "Previous case"] { tab.click(target) }
+  expect heated_notes(tab) == ["range unknown", "1st"] and tab.is_enabled("Undo")
+  tab.click("Undo")
+  expect heated_notes(tab) == ["lowest 20°", "Eva", "not Gus"] and tab.is_disabled("Undo")
+  expect open_tab("/?case=heated-2").texts(css(".chosen")) == ["25"]
+  tab.click("Redo")
+  expect heated_notes(tab) == ["range unknown", "1st"]
+
+  // Redo has started over again, so that lasts too.
+  tab.reload()
+  tab.press("ctrl+z")
+  expect heated_notes(tab) == ["lowest 20°", "Eva", "not Gus"]
 }

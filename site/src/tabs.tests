@@ -15,6 +15,20 @@ test "starting over can still be undone after a move on another case in another 
   expect tab.texts(css(".chosen")) == ["20"] and other.texts(css(".chosen")) == ["25"]
 }
 
+test "any tab can undo starting over, until the next move in that case" {
+  set_time_limit(120s)
+  (first, second) = (open_tab("/?case=heated-1"), open_tab("/?case=heated-1"))
+  first.click("Ada’s lowest is exactly 20°")
+  first.click("Start over")
+  expect first.is_enabled("Undo") and second.is_enabled("Undo")
+  second.click("Ben’s highest is exactly 25°")
+  expect first.is_disabled("Undo")
+  first.press("ctrl+z")
+  for tab in [first, second] {
+    expect tab.texts(css(".range"))[..2] == ["range unknown", "highest 25°"]
+  }
+}
+
 // The case that a tab has open, and what its marks say.
 fn shown(tab: BrowserTab) -> Text { "{tab.address()} {tab.texts(css(".range")).join(", ")}" }
 
