@@ -41,52 +41,76 @@ fn switch_case(tab: BrowserTab) {
   tab.click(if tab.is_enabled("Previous case") { "Previous case" } else { "Next case" })
 }
 
-// What one tab's own moves have shown, oldest first. `at` is the last that hasn't been undone.
-data Steps { shown: List<Text>, at: Size = 0 }
+// What a case showed after a move. If that was Start over, `cleared` is what it showed before.
+data Step { shown: Text, cleared: Text? = none }
 
-test "a tab can undo and redo its moves just while its notes are as it left them" {
+// What one tab's own moves have shown, oldest first. `at` is the last that hasn't been undone.
+data Steps { all: List<Step>, at: Size = 0 }
+
+// The steps of a tab that has made no move of its own on these notes.
+fn steps_to(now: Step) -> Steps {
+  cleared = now.cleared else return Steps { all: [now] }
+  Steps { all: [Step { shown: cleared }, now], at: 1 }
+}
+
+test "any tab can undo starting over, and its other moves just while its notes are as it left them" {
   set_time_limit(120s)
   var rng = random.new(each(1..=8))
   tabs = [open_tab("/?case=mild-1"), open_tab("/?case=mild-2")]
-  var all_steps = tabs.map(tab => Steps { shown: [shown(tab)] })
+
+  // Each case's latest step, by its address.
+  var latest = Map.of(tabs, tab => (tab.address(), Step { shown: shown(tab) }))
+  var all_steps: List<Steps?> = [none, none]
   for _ in 0..40 {
     player = rng.below(2)
     tab = tabs[player]
-    edit steps = all_steps[player]
-    before = shown(tab)
-    is_as_left = before == steps.shown[steps.at]
-    expect tab.is_enabled("Undo") == (is_as_left and steps.at > 0)
-    expect tab.is_enabled("Redo") == (is_as_left and steps.at < steps.shown.size - 1)
-    if not is_as_left {
-      tab.press(["ctrl+z", "ctrl+shift+z"][rng.below(2)])
-      expect shown(tab) == before
+    now = copy latest[tab.address()]
+    expect shown(tab) == now.shown
+    var steps = steps_to(now)
+    if all_steps[player] is some(own) and own.all[own.at].shown == now.shown {
+      if now.cleared is none or now.cleared == own.all[own.at].cleared { steps = copy own }
     }
 
-    match rng.below(8) {
-      0 => switch_case(tab)
-      1..=2 if tab.is_enabled("Undo") => {
+    (can_undo, can_redo) = (steps.at > 0, steps.at < steps.all.size - 1)
+    expect tab.is_enabled("Undo") == can_undo and tab.is_enabled("Redo") == can_redo
+    if not can_undo { tab.press("ctrl+z") }
+    if not can_redo { tab.press("ctrl+shift+z") }
+    expect shown(tab) == now.shown
+
+    match rng.below(10) {
+      0 => {
+        switch_case(tab)
+        continue
+      }
+      1 => {
+        tab.reload()
+        all_steps[player] = none
+        continue
+      }
+      2..=4 if can_undo => {
         tab.click("Undo")
         steps.at -= 1
-        expect shown(tab) == steps.shown[steps.at]
       }
-      3..=4 if tab.is_enabled("Redo") => {
+      4..=6 if can_redo => {
         tab.click("Redo")
         steps.at += 1
-        expect shown(tab) == steps.shown[steps.at]
       }
       else => {
-        if rng.below(4) == 0 and tab.is_enabled("Start over") {
-          tab.click("Start over")
-        } else {
-          press_a_degree(tab, edit rng)
-        }
+        starts_over = rng.below(2) == 0 and tab.is_enabled("Start over")
+        if starts_over { tab.click("Start over") } else { press_a_degree(tab, edit rng) }
+        steps.all.truncate(steps.at + 1)
+        steps.all.push(Step {
+          shown: shown(tab),
+          cleared: if starts_over { now.shown } else { none },
+        })
 
-        if not is_as_left { steps = Steps { shown: [before] } }
-        steps.shown.truncate(steps.at + 1)
-        steps.shown.push(shown(tab))
         steps.at += 1
       }
     }
+
+    expect shown(tab) == steps.all[steps.at].shown
+    latest[tab.address()] = steps.all[steps.at]
+    all_steps[player] = steps
   }
 }
 
