@@ -18,10 +18,10 @@ It's written in Stet, whose pages are experimental.
 - Each visit stands under its own column of the chart. In any window from 360 pixels wide, none overlaps another. On a busy day they shrink, and if that would make them hard to press, every second one stands a row lower.
 - In a narrow window the days slide sideways, under five buttons, Mon to Fri. Pressing one brings its day into view, and leaves the notes, Undo and an open hint alone. The marked button is that of the day that shows most, however it got there.
 - **Hint** finds a mistake if there is one, or else the next thing that follows from your notes. No case needs a guess. If several people passed and only one order can end at the reading, a hint about a limit names that order.
-- **Start over** doesn't ask first, since it can be undone.
+- **Start over** doesn't ask first, since it can be undone. Until your next move in that case, **Undo** brings back all that it cleared, in any tab and after a reload, for as long as the browser keeps the case. The same goes for a Start over that you've come back to by Undo or Redo.
 - The ending blames just those who turned the dial farthest, as in "But mostly Ben, Finn and Gus". If everyone ties, all are equally to blame.
 - There are four levels, with three to six suspects. The address names the case, and always the same one, so you can send it to a friend. The browser keeps your notes on the last 200 cases that you played, so the 201st pushes out the one played longest ago, finished or not. Saved notes that can't be read, or that no player could have written, are ignored, and the other cases keep theirs. A browser that's killed can lose its last minute of saves.
-- Tabs share their notes. **Undo** and **Redo** work while the open case's notes are as this tab's last move left them, and a hint shows only for the notes that it was asked about.
+- Tabs share their notes. Other steps of **Undo**, and **Redo**, work while the open case's notes are as this tab's last move left them, and no other tab's Start over is waiting to be undone. A hint shows only for the notes that it was asked about.
 
 ### Crossing off who didn't pass
 
@@ -85,6 +85,7 @@ The proofs are in site/src/rules, in the files named below. They cover what the 
 - However you finish your notes, the dial stays inside the path worked out for the chart, a reading called explained is met, and one called missed is missed (trace.stet).
 - A case counts as solved just when every visit is right, and the marks leave each person only their real range.
 - Notes that are put in the casebook, which is the list of saved cases, come back unchanged. The other cases keep theirs, except that the 201st pushes out the one played longest ago. Whatever the casebook holds, a case opens with playable notes (casebook.stet). Writing the casebook to the browser, and reading it back, are only tested.
+- Notes that are put in the casebook as cleared by Start over come back unchanged too, until that case is next saved or is pushed out. They're only offered to their own case, and only while its notes are blank (casebook.stet). That Start over puts them there, and that Undo brings them back, is only tested, against a model of two tabs.
 
 **Proved of hints and the ending**
 

@@ -30,14 +30,19 @@ pub live traces = List.filled_by(@puzzle.clues.size, stretch => {
 pub live is_solved = @notes.solves(@puzzle)
 pub live is_blank = @notes == Notebook.blank(@puzzle)
 
-live open_entry = Entry { id: @id, notes: @notes }
+live cleared = @casebook.value.cleared(@id, @puzzle)
+live open_entry = Entry { id: @id, notes: @notes, cleared: @cleared }
 
 // The steps lead to the entry that this tab saved last. On any other, they'd overwrite another
-// case's notes, or another tab's work.
-var history = History<Notebook>.new()
+// case's notes, or another tab's work. That includes work which another tab has since cleared.
+var history = History<Entry>.new()
 var last_saved: Entry? = none
-live is_as_left = @last_saved == @open_entry
-pub live can_undo = @is_as_left and @history.can_undo()
+
+live is_as_left = @last_saved is some(left)
+  and (left.id, left.notes) == (@id, @notes)
+  and (@cleared is none or @cleared == left.cleared)
+
+pub live can_undo = if @is_as_left { @history.can_undo() } else { @cleared is not none }
 pub live can_redo = @is_as_left and @history.can_redo()
 
 // The case and the notes for which a hint has been asked since the last move.
@@ -98,42 +103,52 @@ pub fn follow_hint() {
 
 pub fn start_over() {
   blank = Notebook.blank(@puzzle)
-  change((edit draft) => draft = copy blank)
+  change((edit draft) => draft = copy blank, starts_over: true)
 }
 
 pub fn undo() {
-  var draft = newest_notes()
-  if @can_undo and @history.undo(edit draft) { save(draft) }
+  catch_up()
+  if not @can_undo { return }
+  var entry = resume_history()
+  if @history.undo(edit entry) { save(entry) }
 }
 
 pub fn redo() {
-  var draft = newest_notes()
-  if @can_redo and @history.redo(edit draft) { save(draft) }
+  catch_up()
+  if not @can_redo { return }
+  var entry = resume_history()
+  if @history.redo(edit entry) { save(entry) }
 }
 
 // A tab that was frozen, or in the back/forward cache, may have missed another tab's saves.
-fn newest_notes() -> Notebook {
-  @casebook.read_again()
-  copy @notes
+fn catch_up() { @casebook.read_again() }
+
+// Returns the entry that the steps lead to. If this tab's own no longer apply, the only step is
+// that of starting over, if the casebook has one.
+fn resume_history() -> Entry {
+  if @is_as_left and @last_saved is some(left) { return copy left }
+  @history.clear()
+  if @cleared is some(earlier) { @history.record(Entry { id: @id, notes: earlier }) }
+  copy @open_entry
 }
 
-fn change(make_change: fn(edit Notebook)) {
-  var draft = newest_notes()
+fn change(make_change: fn(edit Notebook), starts_over: Bool = false) {
+  catch_up()
+  var draft = copy @notes
   make_change(edit draft)
   if draft == @notes { return }
-  if not @is_as_left { @history.clear() }
-  @history.record(@notes)
+  before = resume_history()
+  @history.record(before)
 
   was_solved = @is_solved
-  save(draft)
+  save(Entry { id: @id, notes: draft, cleared: if starts_over { @notes } else { none } })
   if @is_solved and not was_solved { Window.focus("finale") }
 }
 
-fn save(draft: Notebook) {
+fn save(entry: Entry) {
   // Such notes would read back as blank, so a bug in a view could wipe out the player's work.
-  if not draft.suits(@puzzle) { panic("a move left notes that don't suit the case") }
+  if not entry.notes.suits(@puzzle) { panic("a move left notes that don't suit the case") }
   @hinted = none
-  @last_saved = Entry { id: @id, notes: draft }
-  case = @id
-  @casebook.change(it => it.keep(case, draft))
+  @last_saved = entry
+  @casebook.change(it => it.keep(entry.id, entry.notes, cleared: entry.cleared))
 }

@@ -175,3 +175,31 @@ test "starting over can be undone after a reload, and after a move in another ca
   tab.press("ctrl+z")
   expect heated_notes(tab) == ["lowest 20°", "Eva", "not Gus"]
 }
+
+test "a hint, or a press that changes nothing, isn't the move that ends Undo of starting over" {
+  tab = open_tab("/?case=mild-1")
+  for target in [
+    Text("Finn, seen on Monday afternoon"),
+    "Start over",
+    "Monday afternoon, 1st visit",
+    role(:option, "Not sure"),
+    "Hint",
+  ] {
+    tab.click(target)
+  }
+
+  tab.reload()
+  tab.click("Undo")
+  expect tab.texts(css("#stretch-1 .name")) == ["Finn", "2nd"]
+}
+
+test "cleared notes that don't suit the case, or would replace other notes, are ignored" {
+  tab = open_tab("/?case=mild-1")
+  for target in ["Finn, seen on Monday afternoon", "Start over"] { tab.click(target) }
+  saved = tab.stored(:local, "casebook") else panic("nothing was saved")
+  tab.reload()
+  expect tab.is_enabled("Undo")
+  (right, wrong) = each(("[2,null]", "[2,2]"), ("[[0],[null,null]", "[[0],[1,null]"))
+  tab.store(:local, "casebook", saved.replace(right, wrong))
+  expect tab.is_disabled("Undo")
+}

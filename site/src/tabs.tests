@@ -29,6 +29,19 @@ test "any tab can undo starting over, until the next move in that case" {
   }
 }
 
+test "Undo brings back what was cleared last, even in a tab that missed it" {
+  set_time_limit(120s)
+  (tab, elsewhere) = (open_tab("/?case=mild-1"), open_tab("/?case=mild-1", browser: "elsewhere"))
+  for (player, name) in [(tab, "Finn"), (elsewhere, "Eva")] {
+    player.click("{name}, seen on Monday afternoon")
+    player.click("Start over")
+  }
+
+  tab.store(:local, "casebook", elsewhere.stored(:local, "casebook"), is_heard: each(true, false))
+  tab.click("Undo")
+  expect tab.texts(css("#stretch-1 .name")) == ["Eva", "2nd"] and tab.is_disabled("Undo")
+}
+
 // The case that a tab has open, and what its marks say.
 fn shown(tab: BrowserTab) -> Text { "{tab.address()} {tab.texts(css(".range")).join(", ")}" }
 

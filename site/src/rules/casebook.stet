@@ -7,7 +7,8 @@ import ./puzzle { Puzzle }
 // The whole casebook is saved at each move, so the cases that were played longest ago are dropped.
 const max_entries = 200
 
-pub data Entry is Json { id: CaseId, notes: Notebook }
+// If the case's last move was to start over, `cleared` has the notes from before it.
+pub data Entry is Json { id: CaseId, notes: Notebook, cleared: Notebook? = none }
 
 // The case that was played last is at the end.
 pub data Casebook { entries: List<Entry> = [] }
@@ -25,10 +26,20 @@ fn salvage(text: Str) -> Casebook? {
   Casebook { entries: unread.entries.filter_map(entry => json.try_decode<Entry>(entry.text())) }
 }
 
-pub fn Casebook.keep(edit self, id: CaseId, notes: Notebook) {
-  claim @entries.last() == Entry { id, notes }
+pub fn Casebook.keep(edit self, id: CaseId, notes: Notebook, cleared: Notebook? = none) {
+  claim @entries.last() == Entry { id, notes, cleared }
   claim every puzzle: Puzzle {
     if notes.is_playable(puzzle) { @notes(id, puzzle) == notes }
+  }
+
+  // What starting over cleared comes back too, and is forgotten at the case's next move.
+  claim every puzzle: Puzzle {
+    match cleared {
+      some(earlier) => if notes == Notebook.blank(puzzle) and earlier.is_playable(puzzle) {
+        if @notes(id, puzzle) returns _ { @cleared(id, puzzle) == earlier }
+      }
+      none => @cleared(id, puzzle) is none
+    }
   }
 
   claim @entries.size <= max(200, (old @entries).size)
@@ -46,7 +57,7 @@ pub fn Casebook.keep(edit self, id: CaseId, notes: Notebook) {
   claim @entries[..@entries.size - 1] == others[if others.size < 200 { 0 } else { 1 }..]
 
   @entries.retain(entry => entry.id != id)
-  @entries.push(Entry { id, notes })
+  @entries.push(Entry { id, notes, cleared })
   if @entries.size > max_entries { _ = @entries.remove(0) }
 }
 
@@ -68,6 +79,33 @@ pub fn Casebook.notes(self, id: CaseId, puzzle: Puzzle) -> Notebook {
   }
 
   Notebook.blank(puzzle)
+}
+
+// What starting over cleared in this case, if that can still be undone.
+pub fn Casebook.cleared(self, id: CaseId, puzzle: Puzzle) -> Notebook? {
+  claim never panics
+
+  // Bringing it back can't overwrite any work, or give this case another's notes.
+  claim if result is some(earlier) {
+    @notes(id, puzzle) == Notebook.blank(puzzle)
+      and earlier.is_playable(puzzle)
+      and any entry in @entries { entry.id == id and entry.cleared == earlier }
+  }
+
+  claim if result is none and @notes(id, puzzle) == Notebook.blank(puzzle) {
+    every entry in @entries {
+      if entry.id == id and entry.cleared is some(earlier) { not earlier.is_playable(puzzle) }
+    }
+  }
+
+  if @notes(id, puzzle) != Notebook.blank(puzzle) { return none }
+  for entry in @entries {
+    if entry.id == id and entry.cleared is some(earlier) and earlier.suits(puzzle) {
+      return earlier
+    }
+  }
+
+  none
 }
 
 pub fn Casebook.latest(self) -> CaseId { @entries.last()?.id else @latest_at(:mild) }
