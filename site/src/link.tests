@@ -1,0 +1,44 @@
+// Which case an address opens, and what's said when it names none.
+import test_tabs { BrowserTab, css, open_tab, role }
+
+with test_tabs
+
+fn notices(tab: BrowserTab) -> List<Text> { tab.texts(role(:alert)) }
+
+const mild_1_notice = "That link names no case, so here’s Mild 1."
+
+test "capitals, and punctuation at the end, make no difference to a link" {
+  tab = open_tab("/?case={each("Warm-3", "warm-3.", "WARM-3).", "warm-3%E2%80%9D%20", "warm-03")}")
+  expect tab.address() == "/?case=warm-3" and notices(tab).is_empty()
+  expect tab.texts(css(`.toolbar [aria-pressed="true"], #case`)) == ["Warm", "Case 3"]
+}
+
+test "a link that names no case says which one has opened instead" {
+  code =
+    each("warm3", "warm-3x", "warm-0", "warm-1000000", "hot-3", "warm-3%C3%A9", "(warm-3)", ".")
+  tab = open_tab("/?case={code}")
+  expect tab.address() == "/?case=mild-1" and notices(tab) == [mild_1_notice]
+}
+
+test "an address with no case, or an empty one, gets no notice" {
+  tab = open_tab(each("/", "/?case=", "/?case", "/?from=friend"))
+  expect tab.address() == "/?case=mild-1" and notices(tab).is_empty()
+}
+
+test "the notice names the case that was played last" {
+  tab = open_tab("/?case=heated-2")
+  tab.click(css("#degree-0-low-20"))
+  tab.visit("/?case=hot-3")
+  expect tab.address() == "/?case=heated-2"
+  expect notices(tab) == ["That link names no case, so here’s Heated 2."]
+}
+
+test "the notice outlasts a mark, and goes for good when it's closed or another case is opened" {
+  tab = open_tab("/?case=hot-3")
+  for button in ["Ada’s lowest is exactly 20°", "Mild", "Undo"] { tab.click(button) }
+  expect notices(tab) == [mild_1_notice]
+  tab.click(each("Close the notice", "Next case", "Warm"))
+  expect notices(tab).is_empty()
+  if tab.address() != "/?case=mild-1" { tab.back() }
+  expect tab.address() == "/?case=mild-1" and notices(tab).is_empty()
+}
