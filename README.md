@@ -21,6 +21,7 @@ It's written in Stet, whose pages are experimental.
 - **Start over** doesn't ask first, since it can be undone. Until your next move in that case, **Undo** brings back all that it cleared, in any tab and after a reload, for as long as the browser keeps the case. The same goes for a Start over that you've come back to by Undo or Redo.
 - The ending blames just those who turned the dial farthest, as in "But mostly Ben, Finn and Gus". If everyone ties, all are equally to blame.
 - There are four levels, with three to six suspects. The address names the case, and always the same one, so you can send it to a friend. The browser keeps your notes on the last 200 cases that you played, so the 201st pushes out the one played longest ago, finished or not. Saved notes that can't be read, or that no player could have written, are ignored, and the other cases keep theirs. A browser that's killed can lose its last minute of saves.
+- In the case that a link names, capitals are ignored, and so are any characters at the end that are neither letters nor digits, in any script. So `?case=Warm-3` and `?case=warm-3).` open Warm 3. No other guess is made. If a link still names no case, the one that you last played opens, or else Mild 1, with a notice: "That link names no case, so here’s Mild 1." It stays until you close it, open another case or reload. An address with no `case`, or with nothing after `case=`, gets no notice, but one with only punctuation there does.
 - Tabs share their notes. Other steps of **Undo**, and **Redo**, work while the open case's notes are as this tab's last move left them, and no other tab's Start over is waiting to be undone. A hint shows only for the notes that it was asked about.
 
 ### Crossing off who didn't pass
@@ -67,7 +68,7 @@ The proofs are in site/src/rules, in the files named below. They cover what the 
 - The dial moves as rule 1 says, for every range and setting (dial.stet). Rule 2 is kept by the types.
 - Every case keeps rules 3, 4 and 5. Its readings, witnesses and counts of unseen visitors tell the truth, and each real visitor is given or can be chosen. The setter makes up weeks at random and checks each one, so what's proved is that any week that passes the check is like that (puzzle.stet, and independently in fairness.stet).
 - The solver never rules out a limit or an order that fits the clues (bounds.stet, solver.stet).
-- A case's code, such as `warm-12`, reads back as the same level and number (level.stet).
+- A case's code, such as `warm-12`, reads back as the same level and number, even with zeros or a plus sign before the number (level.stet).
 
 **Proved of your notes** (notebook.stet, unless another file is named)
 
@@ -104,6 +105,7 @@ The proofs are in site/src/rules, in the files named below. They cover what the 
 - That the setter soon finds a week that passes, of the size that its level promises, and gives no more visits than it should.
 - That each stretch begins at the reading that ended the one before, on the same day. The proofs take that for granted.
 - That a link goes on meaning the same case. site/src/published.tests pins the first 300 cases of each level and three late ones (365, 65,537 and 999,999), with their suspects' names, and one saved casebook. A case is set afresh from its link, which has no version, so a change to the setter that alters only other cases would still pass.
+- That a link's capitals and ending are ignored, that no other guess is made, and when the notice shows.
 - That there's always a next hint, and that hints lead all the way to the answer, from blank, half-finished or mistaken notes.
 - That each order in a working's first group really can end at the reading, that no line gives a temperature too many, and that the lines are grouped and sorted as above. A slow model checks those by trying every range. That a hint gets the working of its own stretch and limit is only tested too, and so are the working's words.
 - That looking at an order changes nothing else, and where the focus goes. What's in view along with a pressed line is measured in Chromium, on six hints.
@@ -123,5 +125,6 @@ The page uses the look, icons, dialog, menus, tooltips, shortcuts, list_keys and
 - extra/sortable orders a full list, but a lineup has empty visits, visits that can't move, and strangers to name.
 - widgets/range_slider always has both ends set, but a limit can be unknown, or only bounded.
 - widgets/combobox's MultiSelect picks by typing into a field, but "Who didn’t pass?" has at most six names and opens from a button, so it's a menu of checkboxes.
+- widgets/toasts floats over the page, where on a phone a notice that stays would cover the degrees or a hint's words. So the notice about a link has a row of its own.
 - widgets/tabs shows one panel for a choice that the app keeps, but the days all stay in the page, and the marked button follows their scrolling.
 - extra/data_table, since nothing here is a table, and the working's lines are sentences. The ranking at the end is a bar chart.

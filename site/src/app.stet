@@ -7,6 +7,7 @@ import ./views/finale { Finale }
 import ./views/hint_box { HintBox }
 import ./views/legend { Legend }
 import ./views/masthead { Masthead }
+import ./views/notice { Notice }
 import ./views/suspects { Suspects }
 import ./views/toolbar { Toolbar }
 import ./views/week { Week }
@@ -33,6 +34,7 @@ view Page() {
   >
     <Masthead/>
     <main>
+      if game.has_notice { <Notice/> }
       <Toolbar/>
       <Case key={game.id.code()}/>
     </main>

@@ -16,7 +16,8 @@ live casebook = storage.slot("casebook", Casebook {}, from_text: Casebook.parse)
 // This is read once, so that playing in another tab doesn't change the case in this one.
 var resumed = @casebook.value.latest()
 
-pub live id = CaseId.parse(router.query("case") else "") else @resumed
+live link = router.query("case") else ""
+pub live id = CaseId.parse(@link) else @resumed
 pub live puzzle = set_case(@id)
 pub live coworkers = cast_of(@id)
 
@@ -50,12 +51,20 @@ var hinted: Entry? = none
 pub live hint = if @hinted == @open_entry { next_hint(@puzzle, @notes) } else { none }
 pub live hint_working = @hint?.working(@puzzle.clues, @known)
 
+// The case that opened for a link that named none, until the player has dealt with the notice.
+var stand_in: CaseId? = none
+pub live has_notice = @stand_in == @id
+
 // The address always names the case, so that it can be sent to a friend.
 task name_case_in_address {
   restart on router.url
 
-  if router.query("case") != @id.code() { router.replace("?case={@id.code()}") }
+  if not @link.is_empty() and CaseId.parse(@link) is none { @stand_in = @id }
+  if @stand_in != @id { close_notice() }
+  if @link != @id.code() { router.replace("?case={@id.code()}") }
 }
+
+pub fn close_notice() { @stand_in = none }
 
 pub fn name(person: Person) -> Text { @coworkers[person].first_name }
 pub fn limit_name(limit: Limit) -> Text { "{name(limit.person)}’s {limit.end.word}" }

@@ -1,4 +1,5 @@
 import json { Json }
+import unicode
 
 pub const days_in_week = 5
 
@@ -24,13 +25,28 @@ pub data CaseId is Json { level: Level, number: CaseNumber }
 // How a case is named in an address, as in "warm-12".
 pub fn CaseId.code(self) -> Text { "{@level.name}-{@number}" }
 
-pub fn CaseId.parse(code: Str) -> CaseId? {
+// A link may have been given capitals, or have picked up the end of a sentence.
+pub fn CaseId.parse(link: Str) -> CaseId? {
+  (code, _) =
+    unicode.split_suffix_where(link, c => not unicode.is_letter(c) and not unicode.is_digit(c))
   (name, some(digits)) = code.cut('-') else return none
-  CaseId { level: try Level.from_name(name), number: try CaseNumber.of(try digits.to_int()) }
+  CaseId {
+    level: try Level.from_name(name.lower_ascii()),
+    number: try CaseNumber.of(try digits.to_int()),
+  }
 }
 
 // A link opens the case that it was made for.
 pub proof fn code_reads_back(id: CaseId) { claim CaseId.parse(id.code()) == id }
+
+// So does any other spelling of its number, such as "warm-012".
+pub proof fn any_spelling_reads_back(id: CaseId, link: Str) {
+  claim if link.cut('-') is (name, some(digits))
+      and name == id.level.name
+      and digits.to_int() == id.number {
+    CaseId.parse(link) == id
+  }
+}
 
 pub fn CaseId.plus(self, step: Int) -> CaseId? {
   CaseId { level: @level, number: try CaseNumber.of(@number + step) }

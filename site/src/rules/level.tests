@@ -1,5 +1,3 @@
-import unicode
-
 type Zeros = Int where 0 <= it <= 3
 
 fn punctuation_in(text: Str) -> Text {
