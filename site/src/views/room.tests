@@ -1,5 +1,5 @@
-// What's in view along with the working, which only Chromium can tell.
-import test_tabs { BoundingBox, BrowserTab, becomes_true, css, wait }
+// What's in view along with a hint or its working, which only Chromium can tell.
+import test_tabs { BoundingBox, BrowserTab, becomes_true, css, open_blank_tab, wait }
 import ./hinting { told_hint }
 
 with test_tabs
@@ -14,8 +14,12 @@ fn holds(outer: BoundingBox, inner: BoundingBox) -> Bool {
     and inner.y + inner.height < outer.y + outer.height + 1.0
 }
 
+fn window_of(width: Int, height: Int) -> BoundingBox {
+  BoundingBox { x: 0.0, y: 0.0, width: F64(width), height: F64(height) }
+}
+
 fn shows_it_all(tab: BrowserTab, width: Int, height: Int) -> Bool {
-  window = BoundingBox { x: 0.0, y: 0.0, width: F64(width), height: F64(height) }
+  window = window_of(width, height)
   becomes_true(10s, () => {
     line = tab.bounding_box(css(`#working [aria-pressed="true"]`))
     buttons = [tab.bounding_box("Why?"), tab.bounding_box("Put it in my notes")]
@@ -100,4 +104,33 @@ test "opening the working brings it into view, and a long one scrolls in its own
   wait(1s)
   (box, last) = (tab.bounding_box(css("#working")), tab.bounding_box(css(last_line)))
   expect box.y + box.height < 845.0 and last.y > box.y + box.height
+}
+
+fn press_hint_at(tab: BrowserTab, y: F64) {
+  tab.scroll_by(css("html"), 0.0, tab.bounding_box(css("#hint-button")).y - y)
+  wait(1s)
+  tab.click(css("#hint-button"))
+  wait(1s)
+}
+
+test "a hint's words and button are in view on a phone, with its day if there's room" {
+  set_time_limit(120s)
+  (width, height) = each((740, 360), (667, 320), (390, 844))
+  tab = open_blank_tab()
+  tab.add_touch_screen()
+  tab.resize(width, height)
+  tab.visit("/?case=mild-1")
+  for (words, button) in [
+    ("What does Monday morning tell you about Ada?", "Tell me"),
+    ("so Ada’s lowest is exactly 22°.", "Put it in my notes"),
+  ] {
+    press_hint_at(tab, F64(height) / 2.0 - 22.0)
+    expect tab.has_text(css("#hint"), words)
+    var parts = [css("#hint"), Text(button)].map(part => tab.bounding_box(part))
+    if height == 844 {
+      parts.append(tab.bounding_boxes(css("#day-0 :is(.chart, .stretch)")))
+    }
+
+    expect parts.all(box => holds(window_of(width, height), box))
+  }
 }
