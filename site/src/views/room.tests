@@ -134,3 +134,34 @@ test "a hint's words and button are in view on a phone, with its day if there's 
     expect parts.all(box => holds(window_of(width, height), box))
   }
 }
+
+// Boiling 232's 19th hint has long words, and its 28th is about Friday. After a wrong mark, the
+// hint is about no day.
+test "whatever the window and the scroll, a hint's words and button come into view" {
+  set_time_limit(120s)
+  (code, number, errs) =
+    each(("boiling-232", 19, false), ("boiling-232", 28, false), ("mild-1", 1, true))
+  tab = told_hint(code, number, has_touch: true)
+  if errs { tab.click("Ada’s lowest is exactly 20°") }
+  for (width, height) in [(360, 320), (667, 320), (831, 560), (844, 390), (1100, 320), (390, 844)] {
+    tab.resize(width, height)
+    window = window_of(width, height)
+    for y in [0.0, F64(height) - 44.0] {
+      tab.reload()
+      for _ in ["Hint", "Tell me"] {
+        press_hint_at(tab, y)
+        (words, button) = (tab.bounding_box(css("#hint")), tab.bounding_box(css("#hint-button")))
+        panel = tab.bounding_box(css("aside"))
+        expect [words, button].all(box => holds(window, box) and holds(panel, box))
+        if errs { continue }
+
+        // The day has slid into the window, and all of it shows if there's room along with the
+        // words.
+        day = tab.bounding_box(css(".day:has(.hinted)"))
+        expect holds(window, BoundingBox { ..day, y: 0.0, height: 1.0 })
+        room = if width < 832 { words.y + words.height - day.y } else { day.height }
+        expect holds(window, day) or room > window.height - 5.0
+      }
+    }
+  }
+}
