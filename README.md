@@ -18,6 +18,7 @@ It's written in Stet, whose pages are experimental.
 - Each visit stands under its own column of the chart. In any window from 360 pixels wide, none overlaps another. On a busy day they shrink, and if that would make them hard to press, every second one stands a row lower.
 - In a narrow window the days slide sideways, under five buttons, Mon to Fri. Pressing one brings its day into view, and leaves the notes, Undo and an open hint alone. The marked button is that of the day that shows most, however it got there.
 - **Hint** finds a mistake if there is one, or else the next thing that follows from your notes. No case needs a guess. If several people passed and only one order can end at the reading, a hint about a limit names that order.
+- After **Hint** or **Tell me**, the hint's words and its button are wholly in view, in any window from 320 pixels high. The days slide to the hint's day, which shows too as far as there's room.
 - **Start over** doesn't ask first, since it can be undone. Until your next move in that case, **Undo** brings back all that it cleared, in any tab and after a reload, for as long as the browser keeps the case. The same goes for a Start over that you've come back to by Undo or Redo.
 - The ending blames just those who turned the dial farthest, as in "But mostly Ben, Finn and Gus". If everyone ties, all are equally to blame.
 - There are four levels, with three to six suspects. The address names the case, and always the same one, so you can send it to a friend. The browser keeps your notes on the last 200 cases that you played, so the 201st pushes out the one played longest ago, finished or not. Saved notes that can't be read, or that no player could have written, are ignored, and the other cases keep theirs. A browser that's killed can lose its last minute of saves.
@@ -109,6 +110,7 @@ The proofs are in site/src/rules, in the files named below. They cover what the 
 - That there's always a next hint, and that hints lead all the way to the answer, from blank, half-finished or mistaken notes.
 - That each order in a working's first group really can end at the reading, that no line gives a temperature too many, and that the lines are grouped and sorted as above. A slow model checks those by trying every range. That a hint gets the working of its own stretch and limit is only tested too, and so are the working's words.
 - That looking at an order changes nothing else, and where the focus goes. What's in view along with a pressed line is measured in Chromium, on six hints.
+- That a hint's words and button come into view. That's measured in Chromium, on four hints in seven windows.
 - That the list, the menus and the words under the button show who's crossed off, and that the last names can't be pressed. That notes from before still open, and that rightly crossing people off changes no hint.
 - That a reading gets a verdict whenever the notes settle it.
 - The replay and the totals at the end, and the ending's sentence for every way that an office can tie.

@@ -94,10 +94,7 @@ pub fn toggle_crossing(stretch: Size, person: Person) {
   change((edit draft) => draft.toggle_crossing(@puzzle, stretch, person))
 }
 
-pub fn ask_for_hint() {
-  @hinted = @open_entry
-  show_hinted_day()
-}
+pub fn ask_for_hint() { @hinted = @open_entry }
 
 pub fn show_hinted_day() {
   if @hint is some(hint) and hint.stretch() is some(stretch) {

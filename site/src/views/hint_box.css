@@ -8,3 +8,6 @@ label { gap: 0.25rem; font-size: 0.85rem; }
 progress { width: 100%; }
 .words { grid-column: 1 / -1; }
 p { margin: 0.6rem 0 0; }
+
+/* A scroll is by whole pixels, which could leave an edge just out of view. */
+p, button { scroll-margin: 2px; }

@@ -24,10 +24,12 @@ pub view HintBox() {
       @is_spelled_out = false
       steady.give_room_back()
       game.ask_for_hint()
+      show_hint()
     } else if @is_spelled_out {
       game.follow_hint()
     } else {
       @is_spelled_out = true
+      show_hint()
     }
   }
 
@@ -52,6 +54,12 @@ pub view HintBox() {
     </div>
     if @is_spelled_out and game.hint_working is some(working) { <Why working={working}/> }
   </section>
+}
+
+// Each scroll goes only as far as it has to, so the day gives way where there isn't room for it all.
+fn show_hint() {
+  game.show_hinted_day()
+  for id in ["hint", "hint-button"] { Window.scroll_into_view(id) }
 }
 
 fn named(stretch: Size) -> Text { stretch_name(game.id.level, stretch) }
