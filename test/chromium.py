@@ -59,9 +59,11 @@ class Browser:
         self.run("new Promise(requestAnimationFrame)"
                  ".then(() => document.getAnimations().forEach(each => each.finish()))")
 
-    def open(self, url):
+    def open(self, url, becomes=None):
+        self.run("window.is_old = true")
         self.call("Page.navigate", url=url)
-        while not self.run(f"location == '{url}' && document.querySelector('.suspect') != null"):
+        is_there = f"!window.is_old && location == '{becomes or url}'"
+        while not self.run(f"{is_there} && document.querySelector('.suspect') != null"):
             pass
 
     def click(self, selector):

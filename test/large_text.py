@@ -5,7 +5,7 @@ from chromium import run_check
 # Describes whatever scrolls sideways but the days, is cut off, or runs into the next degree.
 FAULTS = """{
   const faults = [], width = document.documentElement.clientWidth;
-  const name = element => `${element.localName} “${element.textContent.slice(0, 20)}”`;
+  const name = element => `${element.localName} “${element.textContent.trim().slice(0, 20)}”`;
   const words_of = node => {
     const range = new Range();
     range.selectNodeContents(node);
@@ -38,18 +38,60 @@ FAULTS = """{
 }"""
 
 
+# The layout changes at widths that depend on the font, so these are in its units too.
+WIDTHS_IN_EMS = [16, 18, 20, 21, 22, 24, 27, 32, 40, 52, 53]
+
+
+def screens(browser, url):
+    """Goes through everything that the page can show, and names each."""
+    browser.run("localStorage.clear()")
+    browser.open(f"{url}/?case=boiling-999999")
+    browser.click(".suspects header button:nth-child(2)")
+    for person in range(6):
+        browser.click(f"#degree-{person}-low-22")
+        browser.click(f"#degree-{person}-high-24")
+    yield "the longest ranges"
+    browser.click(".moves button:last-child")
+    for button in ["#hint-button", "#hint-button", ".why button", "#working button"]:
+        browser.click(button)
+    yield "a working"
+    while browser.run("document.querySelector('#finale') == null"):
+        browser.run("document.querySelector('#hint-button').click()")
+    browser.click(".replay button")
+    yield "the ending"
+    browser.open(f"{url}/?case=hot-3", becomes=f"{url}/?case=boiling-999999")
+    browser.click(".moves button:last-child")
+    yield "a notice"
+    for button, screen in [("button.unseen", "a list"), (".slot", "a menu"), (".masthead button", "the help")]:
+        browser.resize(360)
+        browser.run(f"document.querySelector('{button}').scrollIntoView()")
+        browser.click(button)
+        yield screen
+        browser.press("Escape")
+
+
 def check(browser, url):
     found = {}
-    for font_size in [20, 24]:
+    browser.open(f"{url}/?case=boiling-1")
+
+    # A touch screen has larger words and buttons.
+    for font_size, has_touch in [(16, True), (20, True), (24, True), (24, False)]:
         browser.set_font_size(font_size)
+        browser.set_touch_screen(has_touch)
+        widths = [360] + [ems * font_size for ems in WIDTHS_IN_EMS if ems * font_size > 360]
+        for screen in screens(browser, url):
+            for width in widths[:1] if screen in ["a list", "a menu"] else widths:
+                browser.resize(width)
+                found[f"In {screen}, at {width} with a font of {font_size}, touch {has_touch}"] = (
+                    browser.run(FAULTS))
         browser.resize(360)
         browser.open(f"{url}/?case=boiling-1")
-        found[f"At {font_size}"] = browser.run(FAULTS)
+        found[f"In Boiling 1, with a font of {font_size}, touch {has_touch}"] = browser.run(FAULTS)
 
     for screen, faults in found.items():
         if faults:
             print(f"{screen}: {'; '.join(faults[:6])}")
-    assert not any(found.values())
+    assert not any(found.values()), f"{sum(map(bool, found.values()))} of {len(found)} don't fit"
 
 
 run_check(check)
