@@ -17,6 +17,7 @@ It's written in Stet, whose pages are experimental.
 - Each day's chart draws the dial's path from your notes, and says where they miss a reading. A key follows Friday, or comes below the suspects wherever the days slide sideways.
 - Each visit stands under its own column of the chart. In any window from 360 pixels wide, none overlaps another. On a busy day they shrink, and if that would make them hard to press, every second one stands a row lower.
 - In a narrow window the days slide sideways, under five buttons, Mon to Fri. Pressing one brings its day into view, and leaves the notes, Undo and an open hint alone. The marked button is that of the day that shows most, however it got there.
+- With the browser's font size at up to 24 pixels, in any window from 360 pixels wide, nothing but the days scrolls sideways. Where a limit's 13 degrees would run together, they take two lines.
 - **Hint** finds a mistake if there is one, or else the next thing that follows from your notes. No case needs a guess. If several people passed and only one order can end at the reading, a hint about a limit names that order.
 - After **Hint** or **Tell me**, the hint's words and its button are wholly in view, in any window from 320 pixels high. The days slide to the hint's day, which shows too as far as there's room.
 - **Start over** doesn't ask first, since it can be undone. Until your next move in that case, **Undo** brings back all that it cleared, in any tab and after a reload, for as long as the browser keeps the case. The same goes for a Start over that you've come back to by Undo or Redo.
@@ -117,6 +118,7 @@ The proofs are in site/src/rules, in the files named below. They cover what the 
 - That a damaged entry costs no other case its notes, and that tabs don't overwrite each other's work, even one that missed a save.
 - That every stop of the Tab key, and a name in the list of who didn't pass, shows the focus, in light and dark (test/focus.py).
 - That a pressed degree stays where it was. That's measured in Chromium, on about 350 presses in 11 windows, with drawn notes, hints, scrolls and font sizes (test/steady.py).
+- That large text fits, and that the degrees stay apart. That's measured in Chromium, on each screen of one Boiling case, at font sizes of 16, 20 and 24 (test/large_text.py).
 - That no visit overlaps another, and each is under its column and at least 24 pixels each way. That's measured in Chromium, on three busy cases at 13 widths from 360 pixels up. The day buttons are tried there too, and the names of those crossed off are measured.
 - The words of hints, the charts, undo, and all else that the page draws or does.
 

@@ -4,6 +4,7 @@ from chromium import run_check
 
 # Describes whatever scrolls sideways but the days, is cut off, or runs into the next degree.
 FAULTS = """{
+  document.getAnimations().forEach(each => each.finish());
   const faults = [], width = document.documentElement.clientWidth;
   const name = element => `${element.localName} “${element.textContent.trim().slice(0, 20)}”`;
   const words_of = node => {
@@ -57,12 +58,14 @@ def screens(browser, url):
     yield "a working"
     while browser.run("document.querySelector('#finale') == null"):
         browser.run("document.querySelector('#hint-button').click()")
-    browser.click(".replay button")
     yield "the ending"
+    browser.click(".replay button")
+    yield "the replay"
     browser.open(f"{url}/?case=hot-3", becomes=f"{url}/?case=boiling-999999")
     browser.click(".moves button:last-child")
     yield "a notice"
-    for button, screen in [("button.unseen", "a list"), (".slot", "a menu"), (".masthead button", "the help")]:
+    popups = {"a list": "button.unseen", "a menu": ".slot", "the help": ".masthead button"}
+    for screen, button in popups.items():
         browser.resize(360)
         browser.run(f"document.querySelector('{button}').scrollIntoView()")
         browser.click(button)
@@ -78,15 +81,15 @@ def check(browser, url):
     for font_size, has_touch in [(16, True), (20, True), (24, True), (24, False)]:
         browser.set_font_size(font_size)
         browser.set_touch_screen(has_touch)
+        setting = f"with a font of {font_size} and a {'finger' if has_touch else 'mouse'}"
         widths = [360] + [ems * font_size for ems in WIDTHS_IN_EMS if ems * font_size > 360]
         for screen in screens(browser, url):
             for width in widths[:1] if screen in ["a list", "a menu"] else widths:
                 browser.resize(width)
-                found[f"In {screen}, at {width} with a font of {font_size}, touch {has_touch}"] = (
-                    browser.run(FAULTS))
+                found[f"In {screen}, at {width} {setting}"] = browser.run(FAULTS)
         browser.resize(360)
         browser.open(f"{url}/?case=boiling-1")
-        found[f"In Boiling 1, with a font of {font_size}, touch {has_touch}"] = browser.run(FAULTS)
+        found[f"In Boiling 1, {setting}"] = browser.run(FAULTS)
 
     for screen, faults in found.items():
         if faults:

@@ -68,6 +68,12 @@ p { margin: 0; }
 .passer { --face-size: 3rem; display: flex; align-items: center; gap: 0.6rem; }
 .passer small { display: block; color: var(--brass); }
 
+@media (width < 22rem) {
+  .replay { flex-direction: column; gap: 0.5rem; padding: 0.6rem; }
+  .scene { width: 100%; }
+  .scene button { white-space: normal; }
+}
+
 @media (prefers-reduced-motion: no-preference) {
   .stamp { animation: stamp 350ms ease-in; }
   .passer { animation: walk-in 300ms ease-out; }

@@ -25,3 +25,8 @@ input {
 }
 
 output { font-size: 0.85rem; text-align: center; text-wrap: balance; }
+
+@media (width < 22rem) {
+  .example { container-type: inline-size; }
+  .passing { --thermostat-size: 26cqw; --face-size: 17cqw; }
+}

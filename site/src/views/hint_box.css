@@ -11,3 +11,8 @@ p { margin: 0.6rem 0 0; }
 
 /* A scroll is by whole pixels, which could leave an edge just out of view. */
 p, button { scroll-margin: 2px; }
+
+@media (width < 22rem) {
+  .hint-box { grid-template-columns: minmax(0, 1fr); }
+  button { margin-top: 0.5rem; }
+}

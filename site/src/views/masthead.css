@@ -25,3 +25,8 @@ button { border: 0; background: var(--brass); color: var(--wall); font-weight: 7
   hgroup { display: contents; }
   p { grid-area: 2 / 1 / 3 / -1; font-size: 0.8rem; }
 }
+
+@media (width < 22rem) {
+  div { grid-template-columns: auto 1fr; }
+  button { grid-column: 1 / -1; }
+}

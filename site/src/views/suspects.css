@@ -1,3 +1,5 @@
+.suspects { container-type: inline-size; }
+
 header {
   display: flex;
   flex-wrap: wrap;
@@ -55,4 +57,16 @@ p { margin: 0.6rem 0 0; font-size: 0.8rem; }
 
 @media (pointer: coarse) {
   .scale button { height: 2rem; }
+}
+
+/* With large text on a phone there's no room for 13 numbers in a line, or for a range by a name. */
+@container (width < 18.25rem) {
+  .segmented { width: 100%; }
+  .segmented button { padding: 0; }
+
+  .who { flex-wrap: wrap; row-gap: 0; }
+  .range { width: 100%; margin-bottom: 0.2rem; text-align: left; }
+
+  .scale { grid-template-columns: 2.7rem repeat(7, minmax(0, 1fr)); margin-bottom: 0.3rem; }
+  .scale span { grid-row: span 2; }
 }

@@ -16,3 +16,7 @@ h2 { margin: 0; font-size: 1.05rem; white-space: nowrap; }
   .segmented { width: 100%; }
   .segmented button { flex: 1; }
 }
+
+@media (width < 22rem) {
+  .segmented button { flex: auto; padding: 0; }
+}

@@ -35,5 +35,5 @@
     background: color-mix(in srgb, var(--ink) 8%, transparent);
   }
 
-  .day-buttons button { flex: 1; }
+  .day-buttons button { flex: 1; padding: 0; }
 }
