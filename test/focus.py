@@ -1,5 +1,5 @@
 #!/usr/bin/env python3
-"""Checks that someone with only a keyboard can see where the focus is.
+"""Checks that someone with only a keyboard can see where the focus is, and who's left in a list.
 
 A page test can't read pixels, so this drives Chromium itself. It takes a picture of each control
 with the focus and without it, and counts the pixels that changed enough to see.
@@ -72,19 +72,47 @@ def unmarked_stops(browser, expected):
     return unmarked
 
 
-def unmarked_in_list(browser):
-    """Opens a list of who didn't pass, and names its first entry if that doesn't show the focus."""
-    browser.run("document.querySelector('button.unseen').focus()")
-    browser.press("ArrowDown")
-    browser.settle()
-    assert browser.run("document.activeElement.role") == "menuitemcheckbox"
-    unmarked = [] if shows_focus(browser) else [focused_name(browser)]
-    browser.press("Escape")
+def unmarked_in_popups(browser, stretch):
+    """Opens everything in a stretch that opens, and names the entries that don't show the focus."""
+    roles, unmarked = set(), []
+    buttons = f"document.querySelectorAll('{stretch} [aria-haspopup]')"
+    for button in range(browser.run(f"{buttons}.length")):
+        browser.run(f"{buttons}[{button}].focus()")
+        browser.press("ArrowDown")
+        browser.settle()
+        for _ in range(browser.run("document.activeElement.parentElement.childElementCount")):
+            roles.add(browser.run("document.activeElement.role"))
+            if not shows_focus(browser):
+                unmarked.append(focused_name(browser))
+            browser.press("ArrowDown")
+        browser.press("Escape")
+    assert roles == {"option", "menuitemcheckbox"}, roles
     return unmarked
 
 
+def fades_last_name(browser, stretch):
+    """Whether the first name in a list looks any different once all the others are crossed off."""
+    browser.click(f"{stretch} .unseen")
+    browser.run(f"window.entries = [...document.querySelectorAll('{stretch} [aria-checked]')]")
+    browser.run("entries.at(-1).focus()")
+
+    def first_entry():
+        return browser.picture(browser.run("""{
+          const { x, y, width, height } = entries[0].getBoundingClientRect();
+          ({ x: x + scrollX, y: y + scrollY, width, height })
+        }"""))
+
+    before = first_entry()
+    browser.run("entries.slice(1).forEach(entry => entry.click())")
+    after = first_entry()
+    assert browser.run("entries[0].disabled")
+    browser.press("Escape")
+    browser.click(".moves button:last-child")
+    return browser.run(f"({COUNT_CHANGES})({json.dumps([before, after])}, 1.1)") > 0
+
+
 def check(browser, url):
-    unmarked = {}
+    unmarked, faded = {}, []
     for number, scheme in enumerate(["light", "dark"], start=1):
         browser.call("Emulation.setEmulatedMedia",
                      features=[{"name": "prefers-color-scheme", "value": scheme}])
@@ -94,7 +122,6 @@ def check(browser, url):
         browser.resize(1280)
         unmarked[f"a blank case, {scheme}"] = unmarked_stops(
             browser, ["Monday afternoon, 1st visit", "Hint"])
-        unmarked[f"a list, {scheme}"] = unmarked_in_list(browser)
         for button in ["#hint-button", "#hint-button", ".why button"]:
             browser.click(button)
         line = browser.run("document.querySelector('#working button').innerText")
@@ -106,11 +133,17 @@ def check(browser, url):
         unmarked[f"a solved case, {scheme}"] = unmarked_stops(browser, ["Undo", "Replay the week"])
         browser.click(".masthead button")
         unmarked[f"the help, {scheme}"] = unmarked_stops(browser, ["To the case"])
+        browser.open(f"{url}/?case=boiling-1")
+        unmarked[f"a menu or a list, {scheme}"] = unmarked_in_popups(browser, "#stretch-10")
+        if fades_last_name(browser, "#stretch-10"):
+            faded.append(scheme)
 
     for screen, names in unmarked.items():
         if names:
             print(f"In {screen}, the focus can't be seen on: {'; '.join(names)}")
-    assert not any(unmarked.values())
+    if faded:
+        print(f"The last name left in a list is faded, in {' and '.join(faded)}")
+    assert not any(unmarked.values()) and not faded
 
 
 run_check(check)
