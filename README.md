@@ -31,7 +31,7 @@ It's written in Stet, whose pages are experimental.
 - A stretch's **1 unseen** or **2 unseen** opens a list, "Who didn’t pass?", of each suspect who is neither seen nor given there. Pressing a name crosses that person off for that stretch, and pressing it again brings them back. It works by keyboard, and from 360 pixels wide.
 - Under the button, the stretch names those crossed off, as in "not Ada, Ben or Gus". The names there and in the list are in the suspects' order.
 - Nobody is ever both crossed off and in a visit of the same stretch. Crossing someone off empties their visit there, and takes them out of that stretch's menus. Bringing them back doesn't refill it.
-- At least as many people stay uncrossed as went unseen. Once just that many are left, their names can't be pressed, and nobody is filled in for you.
+- At least as many people stay uncrossed as went unseen. Once just that many are left, their names can't be pressed, though they look as they did, and nobody is filled in for you.
 - Crossing off in one stretch changes no other stretch, and no mark on a suspect.
 - It's part of your notes, so it's saved, shared by tabs, undone a press at a time and cleared by **Start over**. Notes from before there was crossing off open as they were, with nobody crossed off.
 - Crossing off someone who did pass is a mistake, which **Hint** finds. Taking that hint brings them back.
@@ -116,7 +116,7 @@ The proofs are in site/src/rules, in the files named below. They cover what the 
 - That a reading gets a verdict whenever the notes settle it.
 - The replay and the totals at the end, and the ending's sentence for every way that an office can tie.
 - That a damaged entry costs no other case its notes, and that tabs don't overwrite each other's work, even one that missed a save.
-- That every stop of the Tab key, and a name in the list of who didn't pass, shows the focus, in light and dark (test/focus.py).
+- That every stop of the Tab key, and each name in a visit's menu or the list of who didn't pass, shows the focus, in light and dark. That the last names in that list aren't faded (test/focus.py).
 - That a pressed degree stays where it was. That's measured in Chromium, on about 350 presses in 11 windows, with drawn notes, hints, scrolls and font sizes (test/steady.py).
 - That large text fits, and that the degrees stay apart. That's measured in Chromium, on each screen of one Boiling case, at font sizes of 16, 20 and 24 (test/large_text.py).
 - That no visit overlaps another, and each is under its column and at least 24 pixels each way. That's measured in Chromium, on three busy cases at 13 widths from 360 pixels up. The day buttons are tried there too, and the names of those crossed off are measured.

@@ -150,7 +150,13 @@ h4 {
 .list-title { margin: 0; padding: 0.3rem 0.5rem; font-weight: 700; }
 
 /* The look shows a menu's focus only by a faint background. */
-.list-title ~ :global(:focus-visible) { outline: 2px solid var(--ink); outline-offset: -2px; }
+.stretch :global(.floating-panel button:focus-visible) {
+  outline: 2px solid var(--ink);
+  outline-offset: -2px;
+}
+
+/* The last people left can't be pressed, but fading them would say that they're ruled out. */
+.list-title ~ :global(:disabled) { opacity: 1; }
 
 .crossed { text-decoration: line-through 2px; }
 
