@@ -116,8 +116,8 @@ The proofs are in site/src/rules, in the files named below. They cover what the 
 - That a reading gets a verdict whenever the notes settle it.
 - The replay and the totals at the end, and the ending's sentence for every way that an office can tie.
 - That a damaged entry costs no other case its notes, and that tabs don't overwrite each other's work, even one that missed a save.
-- That every stop of the Tab key, and each name in a visit's menu or the list of who didn't pass, shows the focus, in light and dark. That the last names in that list aren't faded (test/focus.py).
-- That a pressed degree stays where it was. That's measured in Chromium, on about 350 presses in 11 windows, with drawn notes, hints, scrolls and font sizes (test/steady.py).
+- That every stop of the Tab key, and each name in a visit's menu or the list of who didn't pass, shows the focus, in light and dark. That the last names in that list aren't faded (test/focus.py, test/menus.py).
+- That a pressed degree stays where it was. That's measured in Chromium, on about 300 presses in 11 windows, with drawn notes, hints, scrolls and font sizes (test/steady.py).
 - That large text fits, and that the degrees stay apart. That's measured in Chromium, on each screen of one Boiling case, at font sizes of 16, 20 and 24 (test/large_text.py).
 - That no visit overlaps another, and each is under its column and at least 24 pixels each way. That's measured in Chromium, on three busy cases at 13 widths from 360 pixels up. The day buttons are tried there too, and the names of those crossed off are measured.
 - The words of hints, the charts, undo, and all else that the page draws or does.

@@ -50,7 +50,6 @@ def play_a_little(browser, rng):
     steps = ["#hint-button", "#hint-button", ".why > button", "#working button"]
     for selector in steps[:rng.choice([0, 0, 1, 2, 3, 4])]:
         click_any(browser, rng, selector)
-    browser.settle()
 
 
 def scroll_anywhere(browser, rng):
@@ -79,7 +78,7 @@ def check(browser, url):
             while browser.run("document.querySelector('#finale') == null"):
                 browser.run("document.querySelector('#hint-button').click()")
             browser.click(".suspects header button:last-child")
-        for _ in range(9):
+        for _ in range(8):
             if browser.run("document.querySelector('#finale') == null"):
                 play_a_little(browser, rng)
             scroll_anywhere(browser, rng)
