@@ -19,11 +19,11 @@ It's written in Stet, whose pages are experimental.
 - In a narrow window the days slide sideways, under five buttons, Mon to Fri. Pressing one brings its day into view, and leaves the notes, Undo and an open hint alone. The marked button is that of the day that shows most, however it got there.
 - With the browser's font size at up to 24 pixels, in any window from 360 pixels wide, nothing but the days scrolls sideways. Where a limit's 13 degrees would run together, they take two lines.
 - **Hint** finds a mistake if there is one, or else the next thing that follows from your notes. No case needs a guess. If several people passed and only one order can end at the reading, a hint about a limit names that order.
-- After **Hint** or **Tell me**, the hint's words and its button are wholly in view, in any window from 320 pixels high. The days slide to the hint's day, which shows too as far as there's room.
+- After **Hint** or **Tell me**, the hint's words and its button are wholly in view, in any window from 320 pixels high, unless large text makes them taller than the window. The days slide to the hint's day, which shows too as far as there's room.
 - **Start over** doesn't ask first, since it can be undone. Until your next move in that case, **Undo** brings back all that it cleared, in any tab and after a reload, for as long as the browser keeps the case. The same goes for a Start over that you've come back to by Undo or Redo.
 - The ending blames just those who turned the dial farthest, as in "But mostly Ben, Finn and Gus". If everyone ties, all are equally to blame.
 - There are four levels, with three to six suspects. The address names the case, and always the same one, so you can send it to a friend. The browser keeps your notes on the last 200 cases that you played, so the 201st pushes out the one played longest ago, finished or not. Saved notes that can't be read, or that no player could have written, are ignored, and the other cases keep theirs. A browser that's killed can lose its last minute of saves.
-- In the case that a link names, capitals are ignored, and so are any characters at the end that are neither letters nor digits, in any script. So `?case=Warm-3` and `?case=warm-3).` open Warm 3. No other guess is made. If a link still names no case, the one that you last played opens, or else Mild 1, with a notice: "That link names no case, so here’s Mild 1." It stays until you close it, open another case or reload. An address with no `case`, or with nothing after `case=`, gets no notice, but one with only punctuation there does.
+- In what follows a link's `case=`, capitals are ignored, and so are any characters at the end that are neither letters nor digits, in any script. So `?case=Warm-3` and `?case=warm-3).` open Warm 3. No other guess is made. If a link still names no case, the one that you last played opens, or else Mild 1, with a notice: "That link names no case, so here’s Mild 1." It stays until you close it, open another case or reload. An address with no `case`, or with nothing after `case=`, gets no notice, but one with only punctuation there does.
 - Tabs share their notes. Other steps of **Undo**, and **Redo**, work while the open case's notes are as this tab's last move left them, and no other tab's Start over is waiting to be undone. A hint shows only for the notes that it was asked about.
 
 ### Crossing off who didn't pass

@@ -1,3 +1,4 @@
+/* steady.stet sets how far the page has to be able to scroll. */
 .page { min-height: calc(100dvh + var(--reach)); }
 
 main {
@@ -17,11 +18,11 @@ aside {
   top: 1rem;
   max-height: calc(100dvh - 2rem);
   overflow-y: auto;
+  border-radius: 0.75rem;
 
   /* A scroll bar that came or went with a hint would move the degrees sideways. */
   scrollbar-gutter: stable;
   scrollbar-width: thin;
-  border-radius: 0.75rem;
 }
 
 .last-key { display: none; }

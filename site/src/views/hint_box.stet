@@ -56,7 +56,8 @@ pub view HintBox() {
   </section>
 }
 
-// Each scroll goes only as far as it has to, so the day gives way where there isn't room for it all.
+// Each scroll goes only as far as it has to, so the day gives way where there isn't room for it
+// all.
 fn show_hint() {
   game.show_hinted_day()
   for id in ["hint", "hint-button"] { Window.scroll_into_view(id) }
