@@ -1,17 +1,8 @@
 // Crossing off who didn't pass. published.tests has the answers to these cases.
 import test_tabs { BrowserTab, css, open_blank_tab, open_tab, role, wait }
-import ./views/hinting { told_hint, working_shown }
+import ./playing { fill_in_mild_1, name_in_list, pick, press_names, told_hint, working_shown }
 
 with test_tabs
-
-fn name_in_list(name: Str) -> Text { role(:menuitemcheckbox, name) }
-
-// Opens a stretch's list, presses the names and closes it.
-fn press_names(tab: BrowserTab, stretch: Size, names: List<Text>) {
-  tab.click(css("#stretch-{stretch} .unseen"))
-  for name in names { tab.click(name_in_list(name)) }
-  tab.press("escape")
-}
 
 // The names in a stretch's list that match the selector.
 fn list_of(tab: BrowserTab, stretch: Size, selector: Str = "") -> List<Text> {
@@ -26,11 +17,6 @@ fn menu_of(tab: BrowserTab, visit: Str) -> List<Text> {
   options = tab.texts(role(:option))
   tab.press("escape")
   options
-}
-
-fn pick(tab: BrowserTab, visit: Str, name: Str) {
-  tab.click(visit)
-  tab.click(role(:option, name))
 }
 
 // All that the week says of who's crossed off.
@@ -137,31 +123,11 @@ test "a crossing is saved, shared and cleared like other notes, but changes no c
   expect thursdays_chart(tab) != chart
 }
 
-fn solve_mild_1(tab: BrowserTab) {
-  for (name, low, high) in [("Ada", 22, 24), ("Eva", 25, 26), ("Finn", 19, 22)] {
-    tab.click("{name}’s lowest is exactly {low}°")
-    tab.click("{name}’s highest is exactly {high}°")
-  }
-
-  for (time, first, second) in [
-    ("Monday afternoon", "Eva", "Finn"),
-    ("Tuesday afternoon", "Eva", "Ada"),
-    ("Wednesday morning", "Finn", "Eva"),
-    ("Wednesday afternoon", "Ada", "Eva"),
-    ("Thursday afternoon", "Finn", "Eva"),
-    ("Friday morning", "Ada", "Eva"),
-    ("Friday afternoon", "Eva", "Finn"),
-  ] {
-    pick(tab, "{time}, 1st visit", first)
-    pick(tab, "{time}, 2nd visit", second)
-  }
-}
-
 test "only a stretch with someone unseen has the button, and a case is solved whoever is left uncrossed" {
   tab = open_tab("/?case=mild-1")
   expect tab.count(css("#day-0 .unseen")) == 0 and tab.count(css("button.unseen")) == 3
   press_names(tab, 8, ["Finn"])
-  solve_mild_1(tab)
+  fill_in_mild_1(tab)
   expect tab.is_visible("Case closed") and said(tab) == ["not Finn"]
 }
 
@@ -248,7 +214,7 @@ test "everyone but one can be crossed off by keyboard, and the focus is never lo
 test "the list keeps the focus in a case that's already solved" {
   set_time_limit(120s)
   tab = open_tab("/?case=mild-1")
-  solve_mild_1(tab)
+  fill_in_mild_1(tab)
   tab.press_in("1 unseen on Friday morning", "enter")
   for key in ["down", "space"] { tab.press(key) }
   expect said(tab) == ["not Finn"] and tab.is_visible("Case closed")

@@ -1,5 +1,6 @@
 import json
 import test_tabs { BrowserTab, css, open_blank_tab, open_tab, role }
+import ./playing { pick, press_names }
 
 with test_tabs
 
@@ -155,11 +156,9 @@ fn heated_notes(tab: BrowserTab) -> List<Text> {
 test "starting over can be undone after a reload, and after a move in another case" {
   set_time_limit(120s)
   tab = open_tab("/?case=heated-1")
-  for target in ["Ada’s lowest is exactly 20°", "1 unseen on Monday morning"] { tab.click(target) }
-  tab.click(role(:menuitemcheckbox, "Gus"))
-  tab.press("escape")
-  tab.click("Monday morning, 1st visit")
-  tab.click(role(:option, "Eva"))
+  tab.click("Ada’s lowest is exactly 20°")
+  press_names(tab, 0, ["Gus"])
+  pick(tab, "Monday morning, 1st visit", "Eva")
   tab.click("Start over")
   tab.reload()
   for target in [Text("Next case"), css("#degree-0-high-25"), "Previous case"] { tab.click(target) }

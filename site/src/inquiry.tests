@@ -1,6 +1,6 @@
 // Looking at an order of the working.
 import test_tabs { BrowserTab, css, open_tab }
-import ./views/hinting { told_hint, working_shown }
+import ./playing { told_hint, working_shown }
 
 with test_tabs
 

@@ -1,15 +1,8 @@
 // A pressed degree stays where it is, which only Chromium can tell.
-import test_tabs { BoundingBox, BrowserTab, css, open_blank_tab, wait }
+import test_tabs { BoundingBox, BrowserTab, css, wait }
+import ./playing { open_case, solve_by_hints }
 
 with test_tabs
-
-fn open_at(code: Str, width: Int, height: Int, has_touch: Bool) -> BrowserTab {
-  tab = open_blank_tab()
-  if has_touch { tab.add_touch_screen() }
-  tab.resize(width, height)
-  tab.visit("/?case={code}")
-  tab
-}
 
 // Presses whatever is in the middle of this box on the screen, without scrolling to it.
 fn press_spot(tab: BrowserTab, spot: BoundingBox, has_touch: Bool) {
@@ -39,7 +32,7 @@ fn scroll_to_height(tab: BrowserTab, degree: Str, y: F64) {
 
 test "a degree stays under the finger as an objection comes and goes" {
   set_time_limit(120s)
-  tab = open_at("mild-1", 390, 844, true)
+  tab = open_case("mild-1", window: (390, 844), has_touch: true)
   degree = "Ada’s highest is exactly 20°"
   scroll_to_height(tab, degree, each(844.0 - tab.bounding_box(degree).height, 422.0))
   spot = tab.bounding_box(degree)
@@ -54,7 +47,7 @@ test "a degree stays under the finger as an objection comes and goes" {
 test "a degree stays where it is as its press ends a hint" {
   set_time_limit(120s)
   (width, height, has_touch) = each((1366, 800, false), (390, 844, true))
-  tab = open_at("warm-1", width, height, has_touch)
+  tab = open_case("warm-1", window: (width, height), has_touch: has_touch)
   for button in ["Hint", "Tell me", "Why?"][..each(1..=3)] { tab.click(button) }
   degree = "Ada’s lowest is exactly 20°"
   tab.hover(degree)
@@ -70,8 +63,8 @@ test "a degree stays where it is as its press ends a hint" {
 
 test "a mark that leaves a case solved doesn't go to the ending" {
   set_time_limit(120s)
-  tab = open_at("mild-1", 390, 844, false)
-  while tab.count(css("#finale")) == 0 { tab.click(css("#hint-button")) }
+  tab = open_case("mild-1", window: (390, 844))
+  solve_by_hints(tab)
   expect tab.is_focused(css("#finale"))
   tab.click("At least")
   degree = "Finn’s lowest is at least 17°"
@@ -89,7 +82,7 @@ fn room_above_suspects(tab: BrowserTab) -> F64 {
 
 test "the room that a hint leaves on a laptop goes with a visit, another case or a hint" {
   set_time_limit(120s)
-  tab = open_at("warm-1", 1366, 800, false)
+  tab = open_case("warm-1", window: (1366, 800))
   usual = room_above_suspects(tab)
   for button in ["Hint", "Tell me", "Ada’s lowest is exactly 20°"] { tab.click(button) }
   expect room_above_suspects(tab) > usual + 50.0

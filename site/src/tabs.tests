@@ -1,6 +1,7 @@
 // Several tabs share one casebook.
 import random { Rng }
-import test_tabs { BrowserTab, css, open_tab, role }
+import test_tabs { BrowserTab, css, open_tab }
+import ./playing { pick, press_names }
 
 with test_tabs
 
@@ -180,15 +181,8 @@ fn make(move: Move, tab: BrowserTab) {
   match move {
     :mark => tab.click("Finn’s lowest is exactly 19°")
     :name => tab.click("Finn, seen on Monday afternoon")
-    :menu => {
-      tab.click("Monday afternoon, 2nd visit")
-      tab.click(role(:option, "Eva"))
-    }
-    :cross => {
-      tab.click("1 unseen on Friday morning")
-      tab.click(role(:menuitemcheckbox, "Finn"))
-      tab.press("escape")
-    }
+    :menu => pick(tab, "Monday afternoon, 2nd visit", "Eva")
+    :cross => press_names(tab, 8, ["Finn"])
     :hint => tab.click(css("#hint-button"))
     :start_over => tab.click("Start over")
     :undo => tab.press("ctrl+z")

@@ -1,5 +1,6 @@
 // These play Heated case 1. A degree is 10 high, with 28° at y = 14, so 20° is at 94.
-import test_tabs { css, open_tab, role }
+import test_tabs { css, open_tab }
+import ../playing { pick }
 
 with test_tabs
 
@@ -18,8 +19,7 @@ test "a day with three stretches is drawn from its own clues and notes" {
   tab = open_tab("/?case=heated-1")
   tab.click("Gus’s lowest is exactly 17°")
   tab.click("Finn’s lowest is exactly 20°")
-  tab.click("Thursday lunchtime, 1st visit")
-  tab.click(role(:option, "Gus"))
+  pick(tab, "Thursday lunchtime, 1st visit", "Gus")
   tab.click("Finn, seen on Thursday lunchtime")
 
   // Thursday has 1, 2 and 2 visits, so its width is cut into eight shares of 43.5.

@@ -1,7 +1,6 @@
 // How the visits of a busy day are laid out, which only Chromium can tell.
-import json
-import test_tabs { BoundingBox, BrowserTab, css, open_blank_tab, open_tab, role }
-import ../rules/casebook { Casebook, Entry }
+import test_tabs { BoundingBox, BrowserTab, css, open_tab, role }
+import ../playing { open_case, pick, store_notes }
 import ../rules/level { CaseId }
 import ../rules/notebook { Notebook }
 import ../rules/sample { cross_off_the_absent }
@@ -22,7 +21,7 @@ fn fill_in_week(tab: BrowserTab, id: CaseId) {
     for turn, person in lineup { notes.place(stretch, turn, person) }
   }
 
-  tab.store(:local, "casebook", json.encode(Casebook { entries: [Entry { id, notes }] }))
+  store_notes(tab, id, notes)
 }
 
 fn expect_clear_week(tab: BrowserTab) {
@@ -85,8 +84,7 @@ test "each of nine visits can be pressed on a phone" {
   tab.resize(360, 740)
   for time in ["morning", "lunchtime", "afternoon"] {
     for (place, name) in [("1st", "Ben"), ("2nd", "Cleo"), ("3rd", "Dev")] {
-      tab.click("Thursday {time}, {place} visit")
-      tab.click(role(:option, name))
+      pick(tab, "Thursday {time}, {place} visit", name)
     }
   }
 
@@ -95,9 +93,7 @@ test "each of nine visits can be pressed on a phone" {
 
 test "on a phone the list fits the window, and five names fit under their button" {
   set_time_limit(120s)
-  tab = open_blank_tab()
-  if each(false, true) { tab.add_touch_screen() }
-  tab.visit("/?case=boiling-1")
+  tab = open_case("boiling-1", has_touch: each(false, true))
   tab.resize(360, 740)
   tab.click("1 unseen on Thursday lunchtime")
   for name in ["Ben", "Cleo", "Eva", "Finn", "Gus"] { tab.click(role(:menuitemcheckbox, name)) }

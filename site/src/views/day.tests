@@ -1,5 +1,6 @@
 // These play Heated case 1, whose days have three stretches. published.tests has its answer.
-import test_tabs { BrowserTab, css, open_tab, role, wait }
+import test_tabs { BrowserTab, css, open_tab, wait }
+import ../playing { pick }
 
 with test_tabs
 
@@ -26,8 +27,7 @@ test "a day with two stretches has no lunchtime" {
 
 test "an objection is on its own day, and names its own time and reading" {
   tab = open_tab("/?case=heated-1")
-  tab.click("Thursday lunchtime, 2nd visit")
-  tab.click(role(:option, "Finn"))
+  pick(tab, "Thursday lunchtime, 2nd visit", "Finn")
   tab.click("Finn’s lowest is exactly 22°")
   expect tab.count(css(".objection")) == 1
   expect tab.texts(css("#day-3 .objection"))
@@ -36,8 +36,7 @@ test "an objection is on its own day, and names its own time and reading" {
 
 test "the third visit of a stretch is filled like the others" {
   tab = open_tab("/?case=heated-1")
-  tab.click("Tuesday afternoon, 3rd visit")
-  tab.click(role(:option, "Ada"))
+  pick(tab, "Tuesday afternoon, 3rd visit", "Ada")
   tab.click("Ben, seen on Tuesday afternoon")
   expect tab.texts(css("#stretch-5 .name")) == ["Ben", "2nd", "Ada"]
 }

@@ -1,36 +1,11 @@
-import test_tabs { BrowserTab, css, open_tab, role, wait }
+import test_tabs { css, open_tab, wait }
+import ../playing { fill_in_mild_1, solve_by_hints }
 
 with test_tabs
 
-// Solves Mild case 1, all but Finn's highest.
-fn nearly_solve(tab: BrowserTab) {
-  for (limit, degrees) in [
-    ("Ada’s lowest", 22), ("Ada’s highest", 24), ("Eva’s lowest", 25), ("Eva’s highest", 26),
-    ("Finn’s lowest", 19),
-  ] {
-    tab.click("{limit} is exactly {degrees}°")
-  }
-
-  order(tab, "Monday afternoon", "Eva", "Finn")
-  order(tab, "Tuesday afternoon", "Eva", "Ada")
-  order(tab, "Wednesday morning", "Finn", "Eva")
-  order(tab, "Wednesday afternoon", "Ada", "Eva")
-  order(tab, "Thursday afternoon", "Finn", "Eva")
-  order(tab, "Friday morning", "Ada", "Eva")
-  order(tab, "Friday afternoon", "Eva", "Finn")
-}
-
-fn order(tab: BrowserTab, stretch: Str, first: Str, second: Str) {
-  tab.click("{stretch}, 1st visit")
-  tab.click(role(:option, first))
-  tab.click("{stretch}, 2nd visit")
-  tab.click(role(:option, second))
-}
-
 test "only the right answer closes the case, and the charges add up" {
   tab = open_tab("/")
-  nearly_solve(tab)
-  tab.click("Finn’s highest is exactly 23°")
+  fill_in_mild_1(tab, finns_highest: 23)
   expect not tab.is_visible("Case closed")
   tab.click("Finn’s highest is exactly 22°")
   expect tab.is_visible("Case closed") and tab.is_focused(css("#finale"))
@@ -45,8 +20,7 @@ test "only the right answer closes the case, and the charges add up" {
 
 test "the replay goes through the visits, and can be stopped, restarted and left" {
   tab = open_tab("/")
-  nearly_solve(tab)
-  tab.click("Finn’s highest is exactly 22°")
+  fill_in_mild_1(tab)
   tab.click("Replay the week")
   wait(3100ms)
   expect tab.texts(css(".passer p > *"))
@@ -65,20 +39,13 @@ test "the replay goes through the visits, and can be stopped, restarted and left
 test "a large case can be left for a small solved one late in its replay" {
   set_time_limit(120s)
   tab = open_tab("/")
-  nearly_solve(tab)
-  tab.click("Finn’s highest is exactly 22°")
+  fill_in_mild_1(tab)
   tab.click("Boiling")
   solve_by_hints(tab)
   tab.click("Replay the week")
   wait(35s)
   tab.click("Mild")
   expect tab.is_visible("Everyone did. But mostly Eva.") and tab.is_visible("Replay the week")
-}
-
-fn solve_by_hints(tab: BrowserTab) {
-  while not tab.is_visible("Case closed") {
-    for button in ["Hint", "Tell me", "Put it in my notes"] { tab.click(button) }
-  }
 }
 
 test "a tie names both culprits, and each bar is as long as its charge" {

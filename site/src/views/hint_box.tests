@@ -1,14 +1,11 @@
-import json
 import test_tabs { BrowserTab, css, open_tab }
 import ../cast { cast_of }
-import ../rules/casebook { Casebook, Entry }
+import ../playing { store_notes, told_hint }
 import ../rules/hints { next_hint }
 import ../rules/level { CaseId }
-import ../rules/notebook { Notebook }
 import ../rules/sample { players_notes }
 import ../rules/setter { set_case }
 import ../rules/solver { Lead }
-import ./hinting { told_hint }
 
 with test_tabs
 
@@ -131,7 +128,7 @@ test "the page words each hint truly, from a player's mistaken notes to the end 
   names: List<Text> = cast_of(id).map(coworker => copy coworker.first_name)
   var notes = players_notes(puzzle, seed), kinds = Set<Text>()
   tab = open_tab("/?case={id.code()}")
-  tab.store(:local, "casebook", json.encode(Casebook { entries: [Entry { id, notes }] }))
+  store_notes(tab, id, notes)
 
   while next_hint(puzzle, notes) is some(hint) {
     (pointer, words) = take_hint(tab)

@@ -1,6 +1,6 @@
 // What's in view along with a hint or its working, which only Chromium can tell.
-import test_tabs { BoundingBox, BrowserTab, becomes_true, css, open_blank_tab, wait }
-import ./hinting { told_hint }
+import test_tabs { BoundingBox, BrowserTab, becomes_true, css, wait }
+import ../playing { open_case, told_hint }
 
 with test_tabs
 
@@ -116,10 +116,7 @@ fn press_hint_at(tab: BrowserTab, y: F64) {
 test "a hint's words and button are in view on a phone, with its day if there's room" {
   set_time_limit(120s)
   (width, height) = each((740, 360), (667, 320), (390, 844))
-  tab = open_blank_tab()
-  tab.add_touch_screen()
-  tab.resize(width, height)
-  tab.visit("/?case=mild-1")
+  tab = open_case("mild-1", window: (width, height), has_touch: true)
   for (words, button) in [
     ("What does Monday morning tell you about Ada?", "Tell me"),
     ("so Ada’s lowest is exactly 22°.", "Put it in my notes"),

@@ -1,4 +1,5 @@
 import test_tabs { css, open_tab, role }
+import ../playing { pick }
 
 with test_tabs
 
@@ -31,10 +32,8 @@ test "a visit offers other people only if someone went unseen" {
 
 test "leaving out someone who was seen is pointed out, and their name puts them back" {
   tab = open_tab("/")
-  tab.click("Wednesday afternoon, 1st visit")
-  tab.click(role(:option, "Finn"))
-  tab.click("Wednesday afternoon, 2nd visit")
-  tab.click(role(:option, "Eva"))
+  pick(tab, "Wednesday afternoon, 1st visit", "Finn")
+  pick(tab, "Wednesday afternoon, 2nd visit", "Eva")
   expect tab.texts(css(".objection")) == ["Ada was seen this afternoon, but isn’t in your order."]
   tab.click("Ada, seen on Wednesday afternoon")
   expect tab.texts(css("#stretch-5 .name")) == ["Finn", "Ada"]
@@ -56,8 +55,7 @@ test "Not sure empties just its own visit, and lets that name up" {
   tab = open_tab("/")
   tab.click("Finn, seen on Monday afternoon")
   tab.click("Eva, seen on Monday afternoon")
-  tab.click("Monday afternoon, 2nd visit")
-  tab.click(role(:option, "Not sure"))
+  pick(tab, "Monday afternoon, 2nd visit", "Not sure")
   expect tab.texts(css("#stretch-1 .name")) == ["Finn", "2nd"]
   expect tab.texts(css(`.sightings [aria-pressed="true"]`)) == ["Finn"]
 }

@@ -1,16 +1,10 @@
 // These play Heated case 3. They need a layout, so they run in Chromium.
-import test_tabs { BrowserTab, becomes_true, css, open_blank_tab, role }
+import test_tabs { BrowserTab, becomes_true, css }
+import ../playing { open_case, pick }
 
 with test_tabs
 
 const buttons: List<Text> = ["Mon", "Tue", "Wed", "Thu", "Fri"]
-
-fn open_at(width: Int) -> BrowserTab {
-  tab = open_blank_tab()
-  tab.resize(width, 800)
-  tab.visit("/?case=heated-3")
-  tab
-}
 
 fn marked(tab: BrowserTab) -> List<Text> { tab.texts(css(`.day-buttons [aria-pressed="true"]`)) }
 
@@ -26,10 +20,7 @@ fn comes_to(tab: BrowserTab, day: Size) -> Bool {
 
 test "a button brings its day into view, and the mark follows a swipe" {
   set_time_limit(120s)
-  tab = open_blank_tab()
-  tab.add_touch_screen()
-  tab.resize(390, 800)
-  tab.visit("/?case=heated-3")
+  tab = open_case("heated-3", window: (390, 800), has_touch: true)
   expect tab.texts(css(".day-buttons button")) == buttons and comes_to(tab, 0)
   row = tab.bounding_box(css(".day-buttons"))
   expect row.y + row.height <= tab.bounding_box(css(".week")).y
@@ -44,7 +35,7 @@ test "a button brings its day into view, and the mark follows a swipe" {
 // At 831 pixels, nearly two days show at once.
 test "each day can be reached from either side by keyboard, wherever the days slide" {
   set_time_limit(120s)
-  tab = open_at(each(360, 600, 831))
+  tab = open_case("heated-3", window: (each(360, 600, 831), 800))
   tab.focus("Mon")
   for day in 1..5 {
     for key in ["tab", "enter"] { tab.press(key) }
@@ -59,10 +50,9 @@ test "each day can be reached from either side by keyboard, wherever the days sl
 
 test "a hint marks its day, and the buttons leave the hint, the notes and Undo alone" {
   set_time_limit(120s)
-  tab = open_at(each(390, 831))
+  tab = open_case("heated-3", window: (each(390, 831), 800))
   tab.click("Cleo, seen on Tuesday afternoon")
-  tab.click("Tuesday morning, 1st visit")
-  tab.click(role(:option, "Ben"))
+  pick(tab, "Tuesday morning, 1st visit", "Ben")
   tab.click("Mon")
   expect comes_to(tab, 0)
   tab.click("Hint")
@@ -78,7 +68,7 @@ test "a hint marks its day, and the buttons leave the hint, the notes and Undo a
 
 test "the sliding row ends with Friday, and a new case starts on Monday" {
   set_time_limit(120s)
-  tab = open_at(each(390, 831))
+  tab = open_case("heated-3", window: (each(390, 831), 800))
   tab.scroll_by(css(".week"), 5000.0, 0.0)
   expect comes_to(tab, 4)
   tab.click("Next case")
@@ -87,7 +77,7 @@ test "the sliding row ends with Friday, and a new case starts on Monday" {
 
 test "the key is below the suspects where the days slide, and follows Friday elsewhere" {
   set_time_limit(120s)
-  tab = open_at(390)
+  tab = open_case("heated-3", window: (390, 800))
   for (width, above) in [(390, ".suspects"), (831, ".suspects"), (832, "#day-4")] {
     tab.resize(width, 800)
     (before, key) = (tab.bounding_box(css(above)), tab.bounding_box(css(".legend")))
@@ -101,7 +91,7 @@ test "the key is below the suspects where the days slide, and follows Friday els
 
 test "on a phone, the days are no taller than the fullest one needs" {
   set_time_limit(120s)
-  tab = open_at(390)
+  tab = open_case("heated-3", window: (390, 800))
   card = tab.bounding_box(css("#day-0"))
   lowest = tab.bounding_boxes(css(".stretch")).map(box => box.y + box.height).max()
     else panic("no stretch")
@@ -110,7 +100,7 @@ test "on a phone, the days are no taller than the fullest one needs" {
 
 test "a wide window has no day buttons, and they're right again once it narrows" {
   set_time_limit(120s)
-  tab = open_at(390)
+  tab = open_case("heated-3", window: (390, 800))
   tab.click("Thu")
   expect comes_to(tab, 3)
   for width in [832, 1366] {

@@ -1,5 +1,5 @@
 import test_tabs { css, open_tab }
-import ./hinting { told_hint, working_shown }
+import ../playing { told_hint, working_shown }
 
 with test_tabs
 
