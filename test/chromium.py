@@ -75,6 +75,14 @@ class Browser:
         for kind in ["keyDown", "keyUp"]:
             self.call("Input.dispatchKeyEvent", type=kind, key=key, windowsVirtualKeyCode=code)
 
+    def is_solved(self):
+        return self.run("document.querySelector('#finale') != null")
+
+    def solve_by_hints(self):
+        while not self.is_solved():
+            self.run("document.querySelector('#hint-button').click()")
+        self.settle()
+
     def picture(self, box):
         self.settle()
         return self.call("Page.captureScreenshot", clip={**box, "scale": 1})["data"]

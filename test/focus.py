@@ -42,8 +42,7 @@ def check(browser, url):
         unmarked[f"a working, {scheme}"] = unmarked_stops(browser, ["Why?", line])
         browser.click("#working button")
         unmarked[f"a pressed line, {scheme}"] = unmarked_stops(browser, [line])
-        while browser.run("document.querySelector('#finale') == null"):
-            browser.click("#hint-button")
+        browser.solve_by_hints()
         unmarked[f"a solved case, {scheme}"] = unmarked_stops(browser, ["Undo", "Replay the week"])
         browser.click(".masthead button")
         unmarked[f"the help, {scheme}"] = unmarked_stops(browser, ["To the case"])

@@ -56,8 +56,7 @@ def screens(browser, url):
     for button in ["#hint-button", "#hint-button", ".why button", "#working button"]:
         browser.click(button)
     yield "a working"
-    while browser.run("document.querySelector('#finale') == null"):
-        browser.run("document.querySelector('#hint-button').click()")
+    browser.solve_by_hints()
     yield "the ending"
     browser.click(".replay button")
     yield "the replay"

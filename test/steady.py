@@ -75,11 +75,10 @@ def check(browser, url):
         if seed % 3 == 0:
             browser.run("Storage.prototype.setItem = () => { throw new Error('full') }")
         if seed % 7 == 0:
-            while browser.run("document.querySelector('#finale') == null"):
-                browser.run("document.querySelector('#hint-button').click()")
+            browser.solve_by_hints()
             browser.click(".suspects header button:last-child")
         for _ in range(8):
-            if browser.run("document.querySelector('#finale') == null"):
+            if not browser.is_solved():
                 play_a_little(browser, rng)
             scroll_anywhere(browser, rng)
             name, moves = browser.run(f"({PRESS_TWICE})({rng.random()})")
