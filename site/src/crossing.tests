@@ -1,6 +1,8 @@
 // Crossing off who didn't pass. published.tests has the answers to these cases.
-import test_tabs { BrowserTab, css, open_blank_tab, open_tab, role, wait }
-import ./playing { fill_in_mild_1, name_in_list, pick, press_names, told_hint, working_shown }
+import test_tabs { BrowserTab, css, open_tab, role, wait }
+import ./playing {
+  crossed_off, fill_in_mild_1, name_in_list, pick, press_names, told_hint, visits, working_shown,
+}
 
 with test_tabs
 
@@ -19,16 +21,9 @@ fn menu_of(tab: BrowserTab, visit: Str) -> List<Text> {
   options
 }
 
-// All that the week says of who's crossed off.
-fn said(tab: BrowserTab) -> List<Text> { tab.texts(css(".crossed-off")) }
-
-fn visits(tab: BrowserTab, stretch: Size) -> List<Text> {
-  tab.texts(css("#stretch-{stretch} .name"))
-}
-
 test "those crossed off are named in the suspects' order, and leave just that stretch's menus" {
   tab = open_tab("/?case=heated-1")
-  expect said(tab).is_empty()
+  expect crossed_off(tab).is_empty()
   tab.click("1 unseen on Monday morning")
   expect tab.is_visible(role(:menu, "Who didn’t pass?"))
   expect tab.texts(css(".list-title")) == ["Who didn’t pass?"]
@@ -39,7 +34,7 @@ test "those crossed off are named in the suspects' order, and leave just that st
     ("Ben", "not Ada, Ben or Gus"),
   ] {
     tab.click(name_in_list(name))
-    expect said(tab) == [words] and tab.count(css("#stretch-0 .crossed-off")) == 1
+    expect crossed_off(tab) == [words] and tab.count(css("#stretch-0 .crossed-off")) == 1
   }
 
   expect tab.texts(css("[aria-checked=true] .crossed")) == ["Ada", "Ben", "Gus"]
@@ -52,14 +47,14 @@ test "those crossed off are named in the suspects' order, and leave just that st
   }
 
   press_names(tab, 0, ["Ada"])
-  expect said(tab) == ["not Ben or Gus"]
+  expect crossed_off(tab) == ["not Ben or Gus"]
 }
 
 test "as many stay uncrossed as went unseen, and nobody is filled in" {
   tab = open_tab("/?case=heated-1")
   expect list_of(tab, 5) == ["Ada", "Eva", "Finn", "Gus"]
   press_names(tab, 5, ["Finn", "Eva"])
-  expect said(tab) == ["not Eva or Finn"] and list_of(tab, 5, ":disabled") == ["Ada", "Gus"]
+  expect crossed_off(tab) == ["not Eva or Finn"] and list_of(tab, 5, ":disabled") == ["Ada", "Gus"]
   expect visits(tab, 5) == ["1st", "2nd", "3rd"]
   for place in ["1st", "2nd", "3rd"] {
     expect menu_of(tab, "Tuesday afternoon, {place} visit") == ["Ada", "Ben", "Gus", "Not sure"]
@@ -74,13 +69,13 @@ test "crossing someone off empties their visit in the same move" {
   pick(tab, "Wednesday afternoon, 1st visit", "Ada")
   pick(tab, "Wednesday afternoon, 2nd visit", "Finn")
   press_names(tab, 5, ["Finn"])
-  expect said(tab) == ["not Finn"] and visits(tab, 5) == ["Ada", "2nd"]
+  expect crossed_off(tab) == ["not Finn"] and visits(tab, 5) == ["Ada", "2nd"]
   tab.click("Undo")
-  expect said(tab).is_empty() and visits(tab, 5) == ["Ada", "Finn"]
+  expect crossed_off(tab).is_empty() and visits(tab, 5) == ["Ada", "Finn"]
   tab.click("Redo")
-  expect said(tab) == ["not Finn"]
+  expect crossed_off(tab) == ["not Finn"]
   press_names(tab, 5, ["Finn"])
-  expect said(tab).is_empty() and visits(tab, 5) == ["Ada", "2nd"]
+  expect crossed_off(tab).is_empty() and visits(tab, 5) == ["Ada", "2nd"]
 }
 
 test "Undo and Redo take one press at a time" {
@@ -90,7 +85,7 @@ test "Undo and Redo take one press at a time" {
     ("Undo", "not Ada or Gus"), ("Undo", "not Gus"), ("Redo", "not Ada or Gus"),
   ] {
     tab.click(button)
-    expect said(tab) == [words]
+    expect crossed_off(tab) == [words]
   }
 }
 
@@ -112,13 +107,13 @@ test "a crossing is saved, shared and cleared like other notes, but changes no c
   press_names(tab, 6, ["Ada"])
   expect thursdays_chart(tab) == chart
   expect tab.texts(css("#progress")) == ["0 of 10 readings explained"]
-  expect said(other) == ["not Ada"]
+  expect crossed_off(other) == ["not Ada"]
   tab.reload()
-  expect said(tab) == ["not Ada"]
+  expect crossed_off(tab) == ["not Ada"]
   tab.click("Start over")
-  expect said(tab).is_empty() and tab.is_disabled("Start over")
+  expect crossed_off(tab).is_empty() and tab.is_disabled("Start over")
   tab.click("Undo")
-  expect said(tab) == ["not Ada"]
+  expect crossed_off(tab) == ["not Ada"]
   pick(tab, "Thursday morning, 1st visit", "Eva")
   expect thursdays_chart(tab) != chart
 }
@@ -128,32 +123,7 @@ test "only a stretch with someone unseen has the button, and a case is solved wh
   expect tab.count(css("#day-0 .unseen")) == 0 and tab.count(css("button.unseen")) == 3
   press_names(tab, 8, ["Finn"])
   fill_in_mild_1(tab)
-  expect tab.is_visible("Case closed") and said(tab) == ["not Finn"]
-}
-
-const notes_from_before = `{"entries":[{"id":{"level":"warm","number":1},"notes":{"marks":[{"limit":{"person":1,"end":"high"},"relation":"exactly","degrees":25}],"visits":[[3],[null],[null,null,null],[null,null],[null,null],[null,null],[null],[0],[null,null,null],[null,null,null]]}},{"id":{"level":"mild","number":1},"notes":{"marks":[{"limit":{"person":0,"end":"low"},"relation":"exactly","degrees":22}],"visits":[[0],[null,null],[1],[null,null],[null,null],[0,1],[2],[null,null],[null,null],[null,null]]}}]}`
-
-test "notes from before there was crossing off open as they were, and can be added to" {
-  tab = open_blank_tab()
-  tab.store(:local, "casebook", notes_from_before)
-  tab.visit("/?case=mild-1")
-  marks: List<Text> = ["lowest 22°", "range unknown", "range unknown"]
-  expect tab.texts(css(".range")) == marks and visits(tab, 5) == ["Ada", "Eva"]
-  expect said(tab).is_empty()
-  press_names(tab, 5, ["Finn"])
-  tab.reload()
-  expect tab.texts(css(".range")) == marks and visits(tab, 5) == ["Ada", "Eva"]
-  expect said(tab) == ["not Finn"]
-  tab.visit("/?case=warm-1")
-  expect tab.texts(css(".chosen")) == ["25"] and visits(tab, 0) == ["Finn"] and said(tab).is_empty()
-}
-
-test "saved crossings keep their spelling" {
-  tab = open_blank_tab()
-  saved = notes_from_before.replace("]]}}]}", `]],"crossings":[{"stretch":8,"person":2}]}}]}`)
-  tab.store(:local, "casebook", saved)
-  tab.visit("/?case=mild-1")
-  expect tab.texts(css("#stretch-8 .crossed-off")) == ["not Finn"]
+  expect tab.is_visible("Case closed") and crossed_off(tab) == ["not Finn"]
 }
 
 // A tab that's frozen, or in the back/forward cache, doesn't hear of other tabs' saves.
@@ -169,7 +139,7 @@ test "a tab that missed a crossing can't put that person in a visit, or cross of
     press_names(tab, 5, ["Eva"])
   }
 
-  expect said(tab) == ["not Finn"] and visits(tab, 5) == ["1st", "2nd"]
+  expect crossed_off(tab) == ["not Finn"] and visits(tab, 5) == ["1st", "2nd"]
   expect tab.stored(:local, "casebook") == saved
 }
 
@@ -183,7 +153,7 @@ test "a hint finds someone who's crossed off but did pass, and brings back just 
   expect tab.texts(css("#hint")) == ["Eva did pass on Monday morning."]
   expect tab.count(css(".why")) == 0
   tab.click("Put it in my notes")
-  expect said(tab) == ["not Ada"] and visits(tab, 0) == ["1st"]
+  expect crossed_off(tab) == ["not Ada"] and visits(tab, 0) == ["1st"]
 }
 
 test "everyone but one can be crossed off by keyboard, and the focus is never lost" {
@@ -204,11 +174,11 @@ test "everyone but one can be crossed off by keyboard, and the focus is never lo
 
   tab.press("escape")
   expect tab.is_focused(button) and visits(tab, 10) == ["1st"]
-  expect said(tab) == ["not Ben, Cleo, Eva, Finn or Gus"]
+  expect crossed_off(tab) == ["not Ben, Cleo, Eva, Finn or Gus"]
 
   // The list now opens past Ada, who can't be pressed.
   for key in ["enter", "space"] { tab.press(key) }
-  expect tab.is_focused(name_in_list("Ben")) and said(tab) == ["not Cleo, Eva, Finn or Gus"]
+  expect tab.is_focused(name_in_list("Ben")) and crossed_off(tab) == ["not Cleo, Eva, Finn or Gus"]
 }
 
 test "the list keeps the focus in a case that's already solved" {
@@ -217,7 +187,7 @@ test "the list keeps the focus in a case that's already solved" {
   fill_in_mild_1(tab)
   tab.press_in("1 unseen on Friday morning", "enter")
   for key in ["down", "space"] { tab.press(key) }
-  expect said(tab) == ["not Finn"] and tab.is_visible("Case closed")
+  expect crossed_off(tab) == ["not Finn"] and tab.is_visible("Case closed")
   expect tab.is_focused(name_in_list("Finn"))
 }
 
@@ -235,7 +205,7 @@ test "the keys go on working if the name that has the focus becomes one of the l
   }
 
   wait(1s)
-  expect said(tab) == ["not Finn"] and tab.is_disabled(name_in_list("Eva"))
+  expect crossed_off(tab) == ["not Finn"] and tab.is_disabled(name_in_list("Eva"))
   tab.press("down")
   expect tab.is_focused(name_in_list("Finn"))
   tab.press("escape")
@@ -251,11 +221,11 @@ test "the working still has every order, and a look never shows someone as both 
   for button in ["Hint", "Tell me", "Why?"] { tab.click(button) }
   expect working_shown(tab) == working
   tab.click(css("#order-0-1"))
-  expect visits(tab, 5) == ["Ada", "Eva"] and said(tab) == ["not Finn"]
+  expect visits(tab, 5) == ["Ada", "Eva"] and crossed_off(tab) == ["not Finn"]
   expect tab.texts(css(".looking .unseen:disabled")) == ["1 unseen"]
   expect tab.count(css(".unseen:disabled")) == 1
   tab.click(css("#order-0-2"))
-  expect visits(tab, 5) == ["Ada", "Finn"] and said(tab).is_empty()
+  expect visits(tab, 5) == ["Ada", "Finn"] and crossed_off(tab).is_empty()
   tab.click("Why?")
-  expect said(tab) == ["not Finn"] and tab.is_enabled("1 unseen on Wednesday afternoon")
+  expect crossed_off(tab) == ["not Finn"] and tab.is_enabled("1 unseen on Wednesday afternoon")
 }

@@ -37,6 +37,14 @@ pub fn press_names(tab: BrowserTab, stretch: Size, names: List<Text>) {
   tab.press("escape")
 }
 
+// All that the week says of who's crossed off.
+pub fn crossed_off(tab: BrowserTab) -> List<Text> { tab.texts(css(".crossed-off")) }
+
+// The names under a stretch's visits, or "1st" and so on where they're empty.
+pub fn visits(tab: BrowserTab, stretch: Size) -> List<Text> {
+  tab.texts(css("#stretch-{stretch} .name"))
+}
+
 // Marks every limit, and then fills in every visit. Any other value for Finn's highest is a
 // mistake.
 pub fn fill_in_mild_1(tab: BrowserTab, finns_highest: Int = 22) {

@@ -3,8 +3,9 @@
 // the change, or give the new cases new addresses. Don't update what's expected.
 import codec
 import sha256
-import test_tabs { css, open_tab }
+import test_tabs { css, open_blank_tab, open_tab }
 import ./cast { cast_of }
+import ./playing { crossed_off, press_names, visits }
 import ./rules/level { CaseId, Level }
 import ./rules/setter { set_case }
 
@@ -215,4 +216,32 @@ test "notes that were saved by the published page are still read" with test_tabs
     == ["lowest 19°", "highest 26° or less", "range unknown", "lowest 24° or more"]
   expect tab.texts(css("#day-0 .name")) == ["Finn", "1st"]
   expect tab.texts(css("#stretch-2 .name")) == ["Finn", "2nd", "Ben"]
+}
+
+const notes_from_before = `{"entries":[{"id":{"level":"warm","number":1},"notes":{"marks":[{"limit":{"person":1,"end":"high"},"relation":"exactly","degrees":25}],"visits":[[3],[null],[null,null,null],[null,null],[null,null],[null,null],[null],[0],[null,null,null],[null,null,null]]}},{"id":{"level":"mild","number":1},"notes":{"marks":[{"limit":{"person":0,"end":"low"},"relation":"exactly","degrees":22}],"visits":[[0],[null,null],[1],[null,null],[null,null],[0,1],[2],[null,null],[null,null],[null,null]]}}]}`
+
+test "notes from before there was crossing off open as they were, and can be added to"
+    with test_tabs {
+  tab = open_blank_tab()
+  tab.store(:local, "casebook", notes_from_before)
+  tab.visit("/?case=mild-1")
+  marks: List<Text> = ["lowest 22°", "range unknown", "range unknown"]
+  expect tab.texts(css(".range")) == marks and visits(tab, 5) == ["Ada", "Eva"]
+  expect crossed_off(tab).is_empty()
+  press_names(tab, 5, ["Finn"])
+  tab.reload()
+  expect tab.texts(css(".range")) == marks and visits(tab, 5) == ["Ada", "Eva"]
+  expect crossed_off(tab) == ["not Finn"]
+  tab.visit("/?case=warm-1")
+  expect tab.texts(css(".chosen")) == ["25"]
+    and visits(tab, 0) == ["Finn"]
+    and crossed_off(tab).is_empty()
+}
+
+test "saved crossings keep their spelling" with test_tabs {
+  tab = open_blank_tab()
+  saved = notes_from_before.replace("]]}}]}", `]],"crossings":[{"stretch":8,"person":2}]}}]}`)
+  tab.store(:local, "casebook", saved)
+  tab.visit("/?case=mild-1")
+  expect tab.texts(css("#stretch-8 .crossed-off")) == ["not Finn"]
 }

@@ -5,6 +5,17 @@ import ./playing { pick, press_names }
 
 with test_tabs
 
+test "two tabs share a case's notes, and one can't undo the other's work" {
+  first = open_tab("/")
+  second = open_tab("/")
+  first.click("Ada’s lowest is exactly 20°")
+  second.click("Eva’s lowest is exactly 25°")
+  expect first.texts(css(".chosen")) == ["20", "25"] and first.is_disabled("Undo")
+  second.click("Warm")
+  second.click("Ben’s highest is exactly 25°")
+  expect first.count(css(".suspect")) == 3
+}
+
 test "starting over can still be undone after a move on another case in another tab" {
   tab = open_tab("/?case=mild-1")
   other = open_tab("/?case=warm-1")

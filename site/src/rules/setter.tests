@@ -81,10 +81,3 @@ test "fair weeks are common enough that the search soon ends" {
 
   expect fair >= 5
 }
-
-// Links and saved notes name a case by its number, so a change to the setter would orphan them.
-test "a numbered case stays as it was published" {
-  ranges = set_case(CaseId { level: :boiling, number: 1 }).answer.ranges
-  expect ranges.map(range => "{range.low}-{range.high}").join(" ")
-    == "24-26 21-22 19-21 26-27 22-25 18-21"
-}

@@ -1,8 +1,36 @@
-// These play Heated case 1. A degree is 10 high, with 28° at y = 14, so 20° is at 94.
+// published.tests has the answers to these cases. A degree is 10 high, with 28° at y = 14, so
+// 20° is at 94.
 import test_tabs { css, open_tab }
 import ../playing { pick }
 
 with test_tabs
+
+test "the chart follows a mark" {
+  tab = open_tab("/?case=mild-1")
+  tab.click("Ada’s lowest is exactly 20°")
+
+  // Ada finds the dial at 17° and turns it to 20°, which falls short of the reading of 22°.
+  expect tab.attribute(css("#day-0 .person-0 .pull"), "d") == "M0 124V94"
+  expect tab.attribute(css("#day-0 .cap"), "d") == "M-9 94h18"
+  expect tab.attribute(css("#day-0 .miss"), "d") == "M155 94h20V74"
+  tab.click("Ada’s lowest is exactly 22°")
+  expect tab.count(css(".miss")) == 0
+  expect tab.count(css(`#day-0 .dial[d="M36 124H105M105 74H175"]`)) == 1
+}
+
+test "the chart shades what the notes only narrow down" {
+  tab = open_tab("/?case=mild-1")
+  tab.click("At least")
+  tab.click("Ada’s lowest is at least 20°")
+  tab.click("Ada’s highest is at least 25°")
+  tab.click("At most")
+  tab.click("Ada’s lowest is at most 23°")
+
+  // Ada might bear 20° to 28°, surely bears 23° to 25°, and leaves the dial at 20° to 23°.
+  expect tab.attribute(css("#day-0 .maybe"), "d") == "M0 94V14"
+  expect tab.attribute(css("#day-0 .surely"), "d") == "M0 64V44"
+  expect tab.attribute(css("#day-0 .doubt"), "d") == "M105 94H175V64H105z"
+}
 
 // An arrowhead has its tip on the new setting, and its base on the side that the dial came from.
 test "an arrow points down for a turn down, and up for a turn up" {

@@ -1,4 +1,4 @@
-// Which case an address opens, and what's said when it names none.
+// Which case an address or a button opens, and what's said when a link names none.
 import test_tabs { BrowserTab, css, open_tab, role }
 
 with test_tabs
@@ -6,6 +6,13 @@ with test_tabs
 fn notices(tab: BrowserTab) -> List<Text> { tab.texts(role(:alert)) }
 
 const mild_1_notice = "That link names no case, so here’s Mild 1."
+
+test "an address opens its case, and a bad one falls back" {
+  tab = open_tab("/?case=boiling-12")
+  expect tab.count(css(".suspect")) == 6 and tab.texts(css("#case")) == ["Case 12"]
+  tab.visit("/?case={each("warm-0", "warm-1000000", "tepid-1", "warm", "")}")
+  expect tab.address() == "/?case=mild-1" and tab.is_disabled("Previous case")
+}
 
 test "capitals, and punctuation at the end, make no difference to a link" {
   tab = open_tab("/?case={each("Warm-3", "warm-3.", "WARM-3).", "warm-3%E2%80%9D%20", "warm-03")}")
@@ -41,4 +48,18 @@ test "the notice outlasts a mark, and goes for good when it's closed or another 
   expect notices(tab).is_empty()
   if tab.address() != "/?case=mild-1" { tab.back() }
   expect tab.address() == "/?case=mild-1" and notices(tab).is_empty()
+}
+
+test "the arrows step through the cases, and a level reopens the one last played there" {
+  tab = open_tab("/?case=warm-5")
+  tab.click("Previous case")
+  expect tab.address() == "/?case=warm-4"
+  tab.visit("/?case=mild-2")
+  tab.click("Next case")
+  expect tab.address() == "/?case=mild-3"
+  tab.click("Ada’s lowest is exactly 20°")
+  tab.click("Warm")
+  expect tab.address() == "/?case=warm-1"
+  tab.click("Mild")
+  expect tab.address() == "/?case=mild-3" and tab.texts(css(".chosen")) == ["20"]
 }

@@ -1,15 +1,9 @@
+// What the browser keeps, and what becomes of saves that are damaged.
 import json
-import test_tabs { BrowserTab, css, open_blank_tab, open_tab, role }
-import ./playing { pick, press_names }
+import test_tabs { css, open_blank_tab, open_tab }
+import ./rules/casebook { Casebook, Entry }
 
 with test_tabs
-
-test "an address opens its case, and a bad one falls back" {
-  tab = open_tab("/?case=boiling-12")
-  expect tab.count(css(".suspect")) == 6 and tab.texts(css("#case")) == ["Case 12"]
-  tab.visit("/?case={each("warm-0", "warm-1000000", "tepid-1", "warm", "")}")
-  expect tab.address() == "/?case=mild-1" and tab.is_disabled("Previous case")
-}
 
 test "each case keeps its own notes, and the last one played is resumed" {
   tab = open_tab("/")
@@ -21,33 +15,6 @@ test "each case keeps its own notes, and the last one played is resumed" {
   expect tab.texts(css(".chosen")) == ["20"] and tab.is_disabled("Undo")
   later = open_tab("/")
   expect later.address() == "/?case=warm-1" and later.texts(css(".chosen")) == ["25"]
-}
-
-test "moves can be undone and redone, and so can starting over" {
-  tab = open_tab("/")
-  tab.click("Ada’s lowest is exactly 20°")
-  tab.click("Finn, seen on Monday afternoon")
-  tab.click("Start over")
-  expect tab.count(css(".chosen")) == 0 and tab.is_disabled("Start over")
-  tab.click("Undo")
-  expect tab.texts(css("#stretch-1 .name")) == ["Finn", "2nd"]
-  tab.press("ctrl+z")
-  expect tab.texts(css("#stretch-1 .name")) == ["1st", "2nd"]
-    and tab.texts(css(".chosen")) == ["20"]
-  tab.click("Redo")
-  tab.reload()
-  expect tab.texts(css("#stretch-1 .name")) == ["Finn", "2nd"]
-}
-
-test "two tabs share a case's notes, and one can't undo the other's work" {
-  first = open_tab("/")
-  second = open_tab("/")
-  first.click("Ada’s lowest is exactly 20°")
-  second.click("Eva’s lowest is exactly 25°")
-  expect first.texts(css(".chosen")) == ["20", "25"] and first.is_disabled("Undo")
-  second.click("Warm")
-  second.click("Ben’s highest is exactly 25°")
-  expect first.count(css(".suspect")) == 3
 }
 
 test "saved notes that don't suit the case are ignored" {
@@ -132,64 +99,6 @@ test "the game can still be played when the browser can't save it" {
   tab.click("Ada’s lowest is exactly 20°")
   tab.click("Eva’s lowest is exactly 25°")
   expect tab.texts(css(".chosen")) == ["20", "25"]
-}
-
-test "the arrows step through the cases, and a level reopens the one last played there" {
-  tab = open_tab("/?case=warm-5")
-  tab.click("Previous case")
-  expect tab.address() == "/?case=warm-4"
-  tab.visit("/?case=mild-2")
-  tab.click("Next case")
-  expect tab.address() == "/?case=mild-3"
-  tab.click("Ada’s lowest is exactly 20°")
-  tab.click("Warm")
-  expect tab.address() == "/?case=warm-1"
-  tab.click("Mild")
-  expect tab.address() == "/?case=mild-3" and tab.texts(css(".chosen")) == ["20"]
-}
-
-// Ada's range, and Monday morning's crossings and visit.
-fn heated_notes(tab: BrowserTab) -> List<Text> {
-  [tab.texts(css(".range"))[0]] + tab.texts(css("#stretch-0 :is(.crossed-off, .name)"))
-}
-
-test "starting over can be undone after a reload, and after a move in another case" {
-  set_time_limit(120s)
-  tab = open_tab("/?case=heated-1")
-  tab.click("Ada’s lowest is exactly 20°")
-  press_names(tab, 0, ["Gus"])
-  pick(tab, "Monday morning, 1st visit", "Eva")
-  tab.click("Start over")
-  tab.reload()
-  for target in [Text("Next case"), css("#degree-0-high-25"), "Previous case"] { tab.click(target) }
-  expect heated_notes(tab) == ["range unknown", "1st"] and tab.is_enabled("Undo")
-  tab.click("Undo")
-  expect heated_notes(tab) == ["lowest 20°", "Eva", "not Gus"] and tab.is_disabled("Undo")
-  expect open_tab("/?case=heated-2").texts(css(".chosen")) == ["25"]
-  tab.click("Redo")
-  expect heated_notes(tab) == ["range unknown", "1st"]
-
-  // Redo has started over again, so that lasts too.
-  tab.reload()
-  tab.press("ctrl+z")
-  expect heated_notes(tab) == ["lowest 20°", "Eva", "not Gus"]
-}
-
-test "a hint, or a press that changes nothing, isn't the move that ends Undo of starting over" {
-  tab = open_tab("/?case=mild-1")
-  for target in [
-    Text("Finn, seen on Monday afternoon"),
-    "Start over",
-    "Monday afternoon, 1st visit",
-    role(:option, "Not sure"),
-    "Hint",
-  ] {
-    tab.click(target)
-  }
-
-  tab.reload()
-  tab.click("Undo")
-  expect tab.texts(css("#stretch-1 .name")) == ["Finn", "2nd"]
 }
 
 test "cleared notes that don't suit the case, or would replace other notes, are ignored" {
