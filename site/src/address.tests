@@ -50,6 +50,13 @@ test "the notice outlasts a mark, and goes for good when it's closed or another 
   expect tab.address() == "/?case=mild-1" and notices(tab).is_empty()
 }
 
+test "a reload drops the notice, since the address names the case by then" {
+  tab = open_tab("/?case=hot-3")
+  expect notices(tab) == [mild_1_notice]
+  tab.reload()
+  expect tab.address() == "/?case=mild-1" and notices(tab).is_empty()
+}
+
 test "the arrows step through the cases, and a level reopens the one last played there" {
   tab = open_tab("/?case=warm-5")
   tab.click("Previous case")
@@ -62,4 +69,14 @@ test "the arrows step through the cases, and a level reopens the one last played
   expect tab.address() == "/?case=warm-1"
   tab.click("Mild")
   expect tab.address() == "/?case=mild-3" and tab.texts(css(".chosen")) == ["20"]
+}
+
+test "pressing the open case's own level stays in that case, though another was played last" {
+  set_time_limit(120s)
+  tab = open_tab("/?case=mild-3")
+  for button in ["Ada’s lowest is exactly 20°", "Next case"] { tab.click(button) }
+  for (level, code) in [("Mild", "mild-4"), ("Warm", "warm-1"), ("Mild", "mild-3")] {
+    tab.click(level)
+    expect tab.address() == "/?case={code}"
+  }
 }

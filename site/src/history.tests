@@ -1,6 +1,6 @@
 // Undo, Redo and Start over in one tab. tabs.tests has them in several.
 import test_tabs { BrowserTab, css, open_tab, role }
-import ./playing { pick, press_names }
+import ./playing { pick, press_names, solve_by_hints }
 
 with test_tabs
 
@@ -62,4 +62,39 @@ test "a hint, or a press that changes nothing, isn't the move that ends Undo of 
   tab.reload()
   tab.click("Undo")
   expect tab.texts(css("#stretch-1 .name")) == ["Finn", "2nd"]
+}
+
+test "starting over takes the ending away, and Undo brings it back after a reload" {
+  set_time_limit(120s)
+  tab = open_tab("/?case=mild-1")
+  solve_by_hints(tab)
+  tab.click("Start over")
+  expect tab.count(css("#finale")) == 0 and tab.is_enabled("Hint")
+  expect tab.texts(css("#progress")) == ["0 of 10 readings explained"]
+  tab.reload()
+  tab.click("Undo")
+  expect tab.texts(css("#finale h2")) == ["Everyone did. But mostly Eva."]
+  expect tab.texts(css("#progress")) == ["10 of 10 readings explained"]
+  expect tab.is_disabled("Hint") and tab.is_disabled("Undo") and tab.is_enabled("Redo")
+}
+
+test "what lasts is the latest Start over, or the one that Undo has come back to" {
+  set_time_limit(120s)
+  (last_press, brought_back): (Str, List<Text>) = each(
+    ("Start over", ["range unknown", "lowest 25°", "range unknown"]),
+    ("Undo", ["lowest 20°", "range unknown", "range unknown"]),
+  )
+  tab = open_tab("/?case=mild-1")
+  for button in [
+    "Ada’s lowest is exactly 20°",
+    "Start over",
+    "Eva’s lowest is exactly 25°",
+    last_press,
+  ] {
+    tab.click(button)
+  }
+
+  tab.reload()
+  tab.click("Undo")
+  expect tab.texts(css(".range")) == brought_back and tab.is_disabled("Undo")
 }

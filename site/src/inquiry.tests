@@ -1,6 +1,6 @@
 // Looking at an order of the working.
 import test_tabs { BrowserTab, css, open_tab }
-import ./playing { told_hint, working_shown }
+import ./playing { pick, told_hint, working_shown }
 
 with test_tabs
 
@@ -178,4 +178,17 @@ test "going back to another case leaves the focus on its Hint button" {
   tab.click(css("#working li:first-child button"))
   tab.back()
   expect tab.is_focused("Hint") and shows_own_visits(tab)
+}
+
+test "presses that change no notes leave the hint and its working open" {
+  set_time_limit(120s)
+  tab = open_tab("/?case=mild-1")
+  for button in ["Hint", "Tell me", "Why?", "At least"] { tab.click(button) }
+  pick(tab, "Monday afternoon, 1st visit", "Not sure")
+  for button in ["How to play", "To the case"] { tab.click(button) }
+  expect tab.has_text(css("#hint"), "Only Ada passed, so Ada’s lowest is exactly 22°.")
+  expect working_shown(tab)[1..] == ["Ada leaves 22°. So Ada’s lowest is 22°."]
+  expect tab.is_disabled("Undo") and tab.attribute("At least", "aria-pressed") == "true"
+  tab.click("Next case")
+  expect tab.attribute("Exactly", "aria-pressed") == "true"
 }

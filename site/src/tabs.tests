@@ -149,6 +149,21 @@ test "a hint that was spelled out doesn't give away the next when another tab ta
   expect tab.texts(css("#hint")).is_empty()
 }
 
+test "a hint on blank notes doesn't come back when another tab starts over" {
+  set_time_limit(120s)
+  (tab, other) = (open_tab("/?case=mild-1"), open_tab("/?case=mild-1"))
+  tab.click("Hint")
+  for (button, hints) in [
+    ("Finn, seen on Monday afternoon", 0),
+    ("Undo", 1),
+    ("Redo", 0),
+    ("Start over", 0),
+  ] {
+    other.click(button)
+    expect tab.count(css("#hint")) == hints
+  }
+}
+
 test "a tab only ever shows the hint that it last asked for" {
   set_time_limit(120s)
   var rng = random.new(each(1..=4))

@@ -92,3 +92,12 @@ test "the replay of a day with three stretches says when each visit was, and wha
     wait(1500ms)
   }
 }
+
+test "the last case has no next one, in the toolbar or in its ending" {
+  set_time_limit(120s)
+  tab = open_tab("/?case=mild-999999")
+  expect tab.is_disabled("Next case") and tab.is_enabled("Previous case")
+  solve_by_hints(tab)
+  expect tab.texts(css("#finale h2")) == ["Everyone did. But mostly Cleo."]
+  expect tab.texts(css("#finale button")) == ["Replay the week"]
+}

@@ -1,6 +1,6 @@
 import test_tabs { BrowserTab, css, open_tab }
 import ../cast { cast_of }
-import ../playing { store_notes, told_hint }
+import ../playing { press_names, store_notes, told_hint }
 import ../rules/hints { next_hint }
 import ../rules/level { CaseId }
 import ../rules/sample { players_notes }
@@ -58,6 +58,25 @@ fn take_hint(tab: BrowserTab) -> (Text, Text) {
   words = tab.texts(css("#hint")).join("")
   tab.click("Put it in my notes")
   (pointer, words)
+}
+
+test "a wrong mark is found first, then a wrong visit, and then a wrong crossing" {
+  set_time_limit(120s)
+  tab = open_tab("/?case=heated-1")
+  press_names(tab, 0, ["Eva"])
+  for button in ["Ben, seen on Tuesday morning", "Gus’s highest is exactly 20°"] {
+    tab.click(button)
+  }
+
+  for words in [
+    "It isn’t true that Gus’s highest is exactly 20°.",
+    "Ben didn’t come 1st on Tuesday morning.",
+    "Eva did pass on Monday morning.",
+  ] {
+    expect take_hint(tab).1 == words
+  }
+
+  expect tab.is_disabled("Start over")
 }
 
 test "an order hint names the visitors as they came" {

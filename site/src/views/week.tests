@@ -1,4 +1,4 @@
-// These play Heated case 3. They need a layout, so they run in Chromium.
+// The days that slide, and the key. These need a layout, so they run in Chromium.
 import test_tabs { BrowserTab, becomes_true, css }
 import ../playing { open_case, pick }
 
@@ -64,6 +64,16 @@ test "a hint marks its day, and the buttons leave the hint, the notes and Undo a
   expect tab.texts(css("#hint")) == ["Ben didn’t come 1st on Tuesday morning."]
   tab.click("Undo")
   expect tab.texts(css("#day-1 .name")) == ["1st", "Finn", "Cleo", "2nd"]
+}
+
+test "Tell me slides the days back to the hint's" {
+  set_time_limit(120s)
+  tab = open_case("mild-1", window: (390, 844))
+  for button in ["Hint", "Fri"] { tab.click(button) }
+  expect comes_to(tab, 4)
+  tab.click("Tell me")
+  expect comes_to(tab, 0)
+  expect tab.texts(css("#hint"))[0].ends_with("so Ada’s lowest is exactly 22°.")
 }
 
 test "the sliding row ends with Friday, and a new case starts on Monday" {
