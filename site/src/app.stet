@@ -1,5 +1,6 @@
 import widgets/shortcuts { Command }
 import widgets/tooltips { Tooltips }
+import ./address
 import ./game
 import ./inquiry
 import ./steady
@@ -34,9 +35,9 @@ view Page() {
   >
     <Masthead/>
     <main>
-      if game.has_notice { <Notice/> }
+      if address.has_notice { <Notice/> }
       <Toolbar/>
-      <Case key={game.id.code()}/>
+      <Case key={address.id.code()}/>
     </main>
     <Tooltips/>
   </div>

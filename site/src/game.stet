@@ -1,27 +1,21 @@
 // The case that's open, and the player's work on it.
-import router
-import storage
 import extra/undo { History }
+import ./address
 import ./cast { cast_of }
-import ./rules/casebook { Casebook, Entry }
+import ./rules/casebook { Entry }
 import ./rules/dial { Limit, Person }
 import ./rules/hints { next_hint }
-import ./rules/level { CaseId, Level }
+import ./rules/level
 import ./rules/notebook { Mark, Notebook }
 import ./rules/setter { set_case }
 import ./rules/trace { Trace }
+import ./saves
 
-live casebook = storage.slot("casebook", Casebook {}, from_text: Casebook.parse)
+pub live level = address.id.level
+pub live puzzle = set_case(address.id)
+pub live coworkers = cast_of(address.id)
 
-// This is read once, so that playing in another tab doesn't change the case in this one.
-var resumed = @casebook.value.latest()
-
-live link = router.query("case") else ""
-pub live id = CaseId.parse(@link) else @resumed
-pub live puzzle = set_case(@id)
-pub live coworkers = cast_of(@id)
-
-pub live notes = @casebook.value.notes(@id, @puzzle)
+pub live notes = saves.casebook.value.notes(address.id, @puzzle)
 pub live known = @notes.known(@puzzle.headcount())
 
 pub live traces = List.filled_by(@puzzle.clues.size, stretch => {
@@ -31,8 +25,8 @@ pub live traces = List.filled_by(@puzzle.clues.size, stretch => {
 pub live is_solved = @notes.solves(@puzzle)
 pub live is_blank = @notes == Notebook.blank(@puzzle)
 
-live cleared = @casebook.value.cleared(@id, @puzzle)
-live open_entry = Entry { id: @id, notes: @notes, cleared: @cleared }
+live cleared = saves.casebook.value.cleared(address.id, @puzzle)
+live open_entry = Entry { id: address.id, notes: @notes, cleared: @cleared }
 
 // The steps lead to the entry that this tab saved last. On any other, they'd overwrite another
 // case's notes, or another tab's work. That includes work which another tab has since cleared.
@@ -40,7 +34,7 @@ var history = History<Entry>.new()
 var last_saved: Entry? = none
 
 live is_as_left = @last_saved is some(left)
-  and (left.id, left.notes) == (@id, @notes)
+  and (left.id, left.notes) == (address.id, @notes)
   and (@cleared is none or @cleared == left.cleared)
 
 pub live can_undo = if @is_as_left { @history.can_undo() } else { @cleared is not none }
@@ -51,32 +45,11 @@ var hinted: Entry? = none
 pub live hint = if @hinted == @open_entry { next_hint(@puzzle, @notes) } else { none }
 pub live hint_working = @hint?.working(@puzzle.clues, @known)
 
-// The case that opened for a link that named none, until the player has dealt with the notice.
-var stand_in: CaseId? = none
-pub live has_notice = @stand_in == @id
-
-// The address always names the case, so that it can be sent to a friend.
-task name_case_in_address {
-  restart on router.url
-
-  if not @link.is_empty() and CaseId.parse(@link) is none { @stand_in = @id }
-  if @stand_in != @id { close_notice() }
-  if @link != @id.code() { router.replace("?case={@id.code()}") }
-}
-
-pub fn close_notice() { @stand_in = none }
-
 pub fn name(person: Person) -> Text { @coworkers[person].first_name }
 pub fn limit_name(limit: Limit) -> Text { "{name(limit.person)}’s {limit.end.word}" }
 
 pub fn mark_text(mark: Mark) -> Text {
   "{limit_name(mark.limit)} is {mark.relation.words} {mark.degrees}°"
-}
-
-pub fn open(case: CaseId) { router.push("?case={case.code()}") }
-
-pub fn open_level(chosen: Level) {
-  if chosen != @id.level { open(@casebook.value.latest_at(chosen)) }
 }
 
 pub fn toggle_mark(mark: Mark) { change((edit draft) => draft.toggle(mark)) }
@@ -98,7 +71,7 @@ pub fn ask_for_hint() { @hinted = @open_entry }
 
 pub fn show_hinted_day() {
   if @hint is some(hint) and hint.stretch() is some(stretch) {
-    Window.scroll_into_view("day-{stretch / @id.level.stretches_a_day}")
+    Window.scroll_into_view("day-{stretch / @level.stretches_a_day}")
   }
 }
 
@@ -113,33 +86,30 @@ pub fn start_over() {
 }
 
 pub fn undo() {
-  catch_up()
+  saves.catch_up()
   if not @can_undo { return }
   var entry = resume_history()
   if @history.undo(edit entry) { save(entry) }
 }
 
 pub fn redo() {
-  catch_up()
+  saves.catch_up()
   if not @can_redo { return }
   var entry = resume_history()
   if @history.redo(edit entry) { save(entry) }
 }
-
-// A tab that was frozen, or in the back/forward cache, may have missed another tab's saves.
-fn catch_up() { @casebook.read_again() }
 
 // Returns the entry that the steps lead to. If this tab's own no longer apply, the only step is
 // that of starting over, if the casebook has one.
 fn resume_history() -> Entry {
   if @is_as_left and @last_saved is some(left) { return copy left }
   @history.clear()
-  if @cleared is some(earlier) { @history.record(Entry { id: @id, notes: earlier }) }
+  if @cleared is some(earlier) { @history.record(Entry { id: address.id, notes: earlier }) }
   copy @open_entry
 }
 
 fn change(make_change: fn(edit Notebook), starts_over: Bool = false) {
-  catch_up()
+  saves.catch_up()
   var draft = copy @notes
   make_change(edit draft)
   if draft == @notes { return }
@@ -147,7 +117,7 @@ fn change(make_change: fn(edit Notebook), starts_over: Bool = false) {
   @history.record(before)
 
   was_solved = @is_solved
-  save(Entry { id: @id, notes: draft, cleared: if starts_over { @notes } else { none } })
+  save(Entry { id: address.id, notes: draft, cleared: if starts_over { @notes } else { none } })
   if @is_solved and not was_solved { Window.focus("finale") }
 }
 
@@ -156,5 +126,5 @@ fn save(entry: Entry) {
   if not entry.notes.suits(@puzzle) { panic("a move left notes that don't suit the case") }
   @hinted = none
   @last_saved = entry
-  @casebook.change(it => it.keep(entry.id, entry.notes, cleared: entry.cleared))
+  saves.casebook.change(it => it.keep(entry.id, entry.notes, cleared: entry.cleared))
 }

@@ -1,7 +1,7 @@
 // What the browser keeps, and what becomes of saves that are damaged.
 import json
 import test_tabs { css, open_blank_tab, open_tab }
-import ./rules/casebook { Casebook, Entry }
+import ./rules/casebook { Entry }
 
 with test_tabs
 

@@ -1,6 +1,7 @@
 // Keeps a pressed degree where it is on the screen. Its move can add or remove objections and end a
 // hint, all of which come before it in the page.
 import page
+import ./address
 import ./game
 
 // Where there's too little to scroll, these pixels make up for it. One is room above the suspects,
@@ -10,7 +11,7 @@ pub var reach = 0
 
 // The room lasts until the player goes on to a visit, another case or a hint.
 task follow_player {
-  restart on game.id, game.notes.visits
+  restart on address.id, game.notes.visits
 
   give_room_back()
 }

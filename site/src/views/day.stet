@@ -6,8 +6,8 @@ import ./chart { Chart }
 import ./stretch { Stretch }
 
 pub view Day(day: Size) {
-  live first = day * game.id.level.stretches_a_day
-  live end = @first + game.id.level.stretches_a_day
+  live first = day * game.level.stretches_a_day
+  live end = @first + game.level.stretches_a_day
 
   <article class="day sheet" id="day-{day}" aria-label={day_names[day]}>
     <h3>{day_names[day]}</h3>
@@ -29,7 +29,7 @@ pub view Day(day: Size) {
 }
 
 fn objection(stretch: Size) -> Text? {
-  time = time_of_day(game.id.level, stretch)
+  time = time_of_day(game.level, stretch)
   reading = game.puzzle.clues[stretch].after
   grounds = if inquiry.stretch == stretch { "That way," } else { "By your notes" }
   match inquiry.traces[stretch].verdict {

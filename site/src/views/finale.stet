@@ -1,5 +1,6 @@
 // The end of a case: who's most to blame, and a replay of the week.
 import icons { Icon }
+import ../address
 import ../game
 import ../rules/story { Charge, Visit }
 import ../wording { blame_text, stretch_name }
@@ -16,8 +17,8 @@ pub view Finale() {
     <div class="verdict">
       <p class="stamp">"Case closed"</p>
       <h2>{blame_text(@charges, @names)}</h2>
-      if game.id.plus(1) is some(next) {
-        <button class="primary" on.click={game.open(next)}>"Open case {next.number}"</button>
+      if address.id.plus(1) is some(next) {
+        <button class="primary" on.click={address.open(next)}>"Open case {next.number}"</button>
       }
     </div>
     <Charges charges={@charges}/>
@@ -68,7 +69,7 @@ view Replay() {
         <div class="passer person-{visit.person}" key={@playing else 0}>
           <Face coworker={game.coworkers[visit.person]}/>
           <p>
-            <small>{stretch_name(game.id.level, visit.stretch)}</small><span>{caption(visit)}</span>
+            <small>{stretch_name(game.level, visit.stretch)}</small><span>{caption(visit)}</span>
           </p>
         </div>
       } else {

@@ -63,7 +63,7 @@ fn show_hint() {
   for id in ["hint", "hint-button"] { Window.scroll_into_view(id) }
 }
 
-fn named(stretch: Size) -> Text { stretch_name(game.id.level, stretch) }
+fn named(stretch: Size) -> Text { stretch_name(game.level, stretch) }
 
 fn nudge(hint: Hint) -> Text {
   match hint {

@@ -26,7 +26,7 @@ pub view Stretch(stretch: Size) {
     class.looking={@is_looking}
     class.fits={@is_explained}
     class.clashes={@verdict is :misses(_) | :leaves_out(_)}
-    aria-label={stretch_name(game.id.level, stretch)}
+    aria-label={stretch_name(game.level, stretch)}
     style.flex="{@clue.given.size + 1} 1 0"
   >
     if @is_looking { <p class="just-looking">"Just looking"</p> }
@@ -43,7 +43,7 @@ pub view Stretch(stretch: Size) {
       if @is_explained {
         <Icon name={icons.check}/> <span class="sr-only">"Explained: "</span>
       }
-      {time_of_day(game.id.level, stretch)}
+      {time_of_day(game.level, stretch)}
     </h4>
     <Sightings stretch={stretch} visits={@visits} disabled={@is_looking}/>
     <CrossedOff stretch={stretch} visits={@visits}/>
@@ -61,7 +61,7 @@ view GivenVisit(person: Person) {
 }
 
 view OpenVisit(stretch: Size, turn: Size, visitor: Person?, disabled: Bool) {
-  live title = "{stretch_name(game.id.level, stretch)}, {ordinals[turn]} visit"
+  live title = "{stretch_name(game.level, stretch)}, {ordinals[turn]} visit"
 
   <div class="visit person-{visitor else 0}" class.vacant={visitor is none}>
     <menus.Select class="plain slot" aria-label={@title} popup_label={@title} disabled={disabled}>
@@ -96,7 +96,7 @@ view Sightings(stretch: Size, visits: List<Person?>, disabled: Bool) {
     for person in @clue.seen {
       <button
         class="plain seen person-{person}"
-        aria-label="{game.name(person)}, seen on {stretch_name(game.id.level, stretch)}"
+        aria-label="{game.name(person)}, seen on {stretch_name(game.level, stretch)}"
         aria-pressed={visits.has(person)}
         disabled={disabled}
         on.click={game.toggle_visitor(stretch, person)}
@@ -115,7 +115,7 @@ view Unseen(stretch: Size, disabled: Bool) {
 
   <menus.Menu
     class="plain unseen"
-    aria-label="{@clue.unseen()} unseen on {stretch_name(game.id.level, stretch)}"
+    aria-label="{@clue.unseen()} unseen on {stretch_name(game.level, stretch)}"
     popup_label={list_title}
     disabled={disabled}
   >

@@ -1,5 +1,6 @@
 // The controls for choosing a case, and for taking moves back.
 import icons { Icon }
+import ../address
 import ../game
 import ../rules/level { Level }
 
@@ -8,9 +9,9 @@ pub view Toolbar() {
     <div class="segmented" role="group" aria-label="Difficulty">
       for level in Level.all {
         <button
-          aria-pressed={game.id.level == level}
+          aria-pressed={address.id.level == level}
           data-tip="{level.headcount} suspects"
-          on.click={game.open_level(level)}
+          on.click={address.open_level(level)}
         >
           {level.title}
         </button>
@@ -18,7 +19,7 @@ pub view Toolbar() {
     </div>
     <div class="group">
       <CaseStep step={-1} label="Previous case"><Icon name={icons.chevron_left}/></CaseStep>
-      <h2 id="case">"Case {game.id.number}"</h2>
+      <h2 id="case">"Case {address.id.number}"</h2>
       <CaseStep step={1} label="Next case"><Icon name={icons.chevron_right}/></CaseStep>
     </div>
     <div class="group moves">
@@ -48,14 +49,14 @@ pub view Toolbar() {
 }
 
 view CaseStep(step: Int, label: Str, children: view()) {
-  live target = game.id.plus(step)
+  live target = address.id.plus(step)
 
   <button
     class="ghost icon"
     aria-label={label}
     data-tip={label}
     disabled={@target is none}
-    on.click={if @target is some(id) { game.open(id) }}
+    on.click={if @target is some(id) { address.open(id) }}
   >
     children()
   </button>
