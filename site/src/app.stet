@@ -2,6 +2,7 @@ import widgets/shortcuts { Command }
 import widgets/tooltips { Tooltips }
 import ./address
 import ./game
+import ./history
 import ./inquiry
 import ./steady
 import ./views/finale { Finale }
@@ -28,8 +29,8 @@ view Page() {
     style.--reach="{steady.reach}px"
     on.focusin={inquiry.note_focus()}
     on.keydown={match @listener.press(event, commands) {
-      some(:undo) => game.undo()
-      some(:redo) => game.redo()
+      some(:undo) => history.undo()
+      some(:redo) => history.redo()
       none => return
     }}
   >

@@ -1,6 +1,7 @@
 // A hint comes in two parts: where to look, and then what's to be found there.
 import icons { Icon }
 import ../game
+import ../moves
 import ../rules/dial { Lineup }
 import ../rules/hints { Hint }
 import ../rules/notebook { Mark }
@@ -26,7 +27,7 @@ pub view HintBox() {
       game.ask_for_hint()
       show_hint()
     } else if @is_spelled_out {
-      game.follow_hint()
+      moves.follow_hint()
     } else {
       @is_spelled_out = true
       show_hint()

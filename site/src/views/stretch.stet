@@ -3,6 +3,7 @@ import icons { Icon }
 import widgets/menus
 import ../game
 import ../inquiry
+import ../moves
 import ../rules/dial { Person }
 import ../wording { listed, ordinals, stretch_name, time_of_day }
 import ./face { Face }
@@ -76,13 +77,13 @@ view OpenVisit(stretch: Size, turn: Size, visitor: Person?, disabled: Bool) {
       }
       for person in game.puzzle.clues[stretch].choices(game.puzzle.headcount()) {
         if game.notes.is_crossed_off(stretch, person) { continue }
-        <menus.Option selected={visitor == person} on.click={game.place(stretch, turn, person)}>
+        <menus.Option selected={visitor == person} on.click={moves.place(stretch, turn, person)}>
           <span class="choice person-{person}">
             <Face coworker={game.coworkers[person]}/>{game.name(person)}
           </span>
         </menus.Option>
       }
-      <menus.Option selected={visitor is none} on.click={game.place(stretch, turn, none)}>
+      <menus.Option selected={visitor is none} on.click={moves.place(stretch, turn, none)}>
         "Not sure"
       </menus.Option>
     </menus.Select>
@@ -99,7 +100,7 @@ view Sightings(stretch: Size, visits: List<Person?>, disabled: Bool) {
         aria-label="{game.name(person)}, seen on {stretch_name(game.level, stretch)}"
         aria-pressed={visits.has(person)}
         disabled={disabled}
-        on.click={game.toggle_visitor(stretch, person)}
+        on.click={moves.toggle_visitor(stretch, person)}
       >
         {game.name(person)}
       </button>
@@ -126,7 +127,7 @@ view Unseen(stretch: Size, disabled: Bool) {
       <menus.CheckboxItem
         checked={is_crossed_off}
         disabled={@is_down_to_last and not is_crossed_off}
-        on.click={game.toggle_crossing(stretch, person)}
+        on.click={moves.toggle_crossing(stretch, person)}
       >
         <span class="choice person-{person}" class.crossed={is_crossed_off}>
           <Face coworker={game.coworkers[person]}/>{game.name(person)}

@@ -1,6 +1,7 @@
 // The panel where the player marks each person's limits.
 import widgets/list_keys
 import ../game
+import ../moves
 import ../rules/dial { Degrees, End, Limit, Person, dial_max, dial_min }
 import ../rules/notebook { Mark, Relation }
 import ../rules/summary { summarize }
@@ -62,7 +63,7 @@ view Scale(limit: Limit, pen: Relation) {
   action press(mark: Mark) {
     overlap if running
 
-    await steady.hold("#{degree_id(limit, mark.degrees)}", () => game.toggle_mark(mark))
+    await steady.hold("#{degree_id(limit, mark.degrees)}", () => moves.toggle_mark(mark))
   }
 
   <div

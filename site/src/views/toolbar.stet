@@ -2,6 +2,8 @@
 import icons { Icon }
 import ../address
 import ../game
+import ../history
+import ../moves
 import ../rules/level { Level }
 
 pub view Toolbar() {
@@ -27,8 +29,8 @@ pub view Toolbar() {
         class="ghost icon"
         aria-label="Undo"
         data-tip="Undo"
-        disabled={not game.can_undo}
-        on.click={game.undo()}
+        disabled={not history.can_undo}
+        on.click={history.undo()}
       >
         <Icon name={icons.undo_2}/>
       </button>
@@ -36,12 +38,12 @@ pub view Toolbar() {
         class="ghost icon"
         aria-label="Redo"
         data-tip="Redo"
-        disabled={not game.can_redo}
-        on.click={game.redo()}
+        disabled={not history.can_redo}
+        on.click={history.redo()}
       >
         <Icon name={icons.redo_2}/>
       </button>
-      <button class="ghost" disabled={game.is_blank} on.click={game.start_over()}>
+      <button class="ghost" disabled={game.is_blank} on.click={history.start_over()}>
         "Start over"
       </button>
     </div>
