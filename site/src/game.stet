@@ -44,6 +44,6 @@ pub fn forget_hint() { @hinted = none }
 
 pub fn show_hinted_day() {
   if @hint is some(hint) and hint.stretch() is some(stretch) {
-    Window.scroll_into_view("day-{stretch / @level.stretches_a_day}")
+    Window.scroll_into_view("day-{@level.day_of(stretch)}")
   }
 }

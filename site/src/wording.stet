@@ -16,10 +16,10 @@ claim every level: Level {
 }
 
 pub fn time_of_day(level: Level, stretch: Size) -> Text {
-  place = stretch % level.stretches_a_day
-  if place == 0 {
+  day = level.day_of(stretch)
+  if stretch == level.first_stretch(day) {
     "morning"
-  } else if place == level.stretches_a_day - 1 {
+  } else if stretch + 1 == level.first_stretch(day + 1) {
     "afternoon"
   } else {
     "lunchtime"
@@ -27,7 +27,7 @@ pub fn time_of_day(level: Level, stretch: Size) -> Text {
 }
 
 pub fn stretch_name(level: Level, stretch: Size) -> Text {
-  "{day_names[stretch / level.stretches_a_day]} {time_of_day(level, stretch)}"
+  "{day_names[level.day_of(stretch)]} {time_of_day(level, stretch)}"
 }
 
 pub fn span_text(span: Span) -> Text {

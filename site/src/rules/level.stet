@@ -15,6 +15,10 @@ pub table Level | title: Str | headcount: Size | stretches_a_day: Size | crowd: 
 
 pub Level is Json
 
+// Stretches are numbered through the whole week, and days from Monday. Both start at 0.
+pub fn Level.day_of(self, stretch: Size) -> Size { stretch / @stretches_a_day }
+pub fn Level.first_stretch(self, day: Size) -> Size { day * @stretches_a_day }
+
 const last_case = 999_999
 
 pub type CaseNumber = Int where 1 <= it <= last_case

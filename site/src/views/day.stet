@@ -6,8 +6,8 @@ import ./chart { Chart }
 import ./stretch { Stretch }
 
 pub view Day(day: Size) {
-  live first = day * game.level.stretches_a_day
-  live end = @first + game.level.stretches_a_day
+  live first = game.level.first_stretch(day)
+  live end = game.level.first_stretch(day + 1)
 
   <article class="day sheet" id="day-{day}" aria-label={day_names[day]}>
     <h3>{day_names[day]}</h3>
