@@ -2,16 +2,18 @@
 import ./address
 import ./cast { cast_of }
 import ./rules/casebook { Entry }
-import ./rules/dial { Limit, Person }
 import ./rules/hints { next_hint }
-import ./rules/notebook { Mark, Notebook }
+import ./rules/notebook { Notebook }
 import ./rules/setter { set_case }
 import ./rules/trace { Trace }
 import ./saves
+import ./wording { Wording }
 
 pub live level = address.id.level
 pub live puzzle = set_case(address.id)
 pub live coworkers = cast_of(address.id)
+pub live names: List<Text> = @coworkers.map(coworker => copy coworker.first_name)
+pub live wording = Wording { level: @level, names: @names, clues: @puzzle.clues }
 
 pub live notes = saves.casebook.value.notes(address.id, @puzzle)
 pub live known = @notes.known(@puzzle.headcount())
@@ -31,13 +33,6 @@ live open_entry = Entry { id: address.id, notes: @notes, cleared: @cleared }
 var hinted: Entry? = none
 pub live hint = if @hinted == @open_entry { next_hint(@puzzle, @notes) } else { none }
 pub live hint_working = @hint?.working(@puzzle.clues, @known)
-
-pub fn name(person: Person) -> Text { @coworkers[person].first_name }
-pub fn limit_name(limit: Limit) -> Text { "{name(limit.person)}’s {limit.end.word}" }
-
-pub fn mark_text(mark: Mark) -> Text {
-  "{limit_name(mark.limit)} is {mark.relation.words} {mark.degrees}°"
-}
 
 pub fn ask_for_hint() { @hinted = @open_entry }
 pub fn forget_hint() { @hinted = none }

@@ -1,5 +1,4 @@
 import ./rules/dial { Range }
-import ./rules/notebook { Mark, Notebook }
 import ./rules/sample { mark, players_notes, sample_puzzle }
 import ./rules/summary { summarize }
 

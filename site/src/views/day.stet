@@ -1,7 +1,7 @@
 // One day's card: its chart, and under that the visits between each pair of readings.
 import ../game
 import ../inquiry
-import ../wording { day_names, span_text, time_of_day }
+import ../wording { day_names, span_text }
 import ./chart { Chart }
 import ./stretch { Stretch }
 
@@ -29,13 +29,13 @@ pub view Day(day: Size) {
 }
 
 fn objection(stretch: Size) -> Text? {
-  time = time_of_day(game.level, stretch)
+  time = game.wording.time_of_day(stretch)
   reading = game.puzzle.clues[stretch].after
   grounds = if inquiry.stretch == stretch { "That way," } else { "By your notes" }
   match inquiry.traces[stretch].verdict {
     :misses(ending) =>
       "{grounds} this {time} ends at {span_text(ending)}, but the reading is {reading}°."
-    :leaves_out(person) => "{game.name(person)} was seen this {time}, but isn’t in your order."
+    :leaves_out(person) => "{game.names[person]} was seen this {time}, but isn’t in your order."
     :fits | :undecided => none
   }
 }

@@ -3,7 +3,7 @@ import icons { Icon }
 import ../address
 import ../game
 import ../rules/story { Charge, Visit }
-import ../wording { blame_text, stretch_name }
+import ../wording { blame_text }
 import ./face { Face }
 import ./thermostat { Thermostat }
 
@@ -11,12 +11,11 @@ const visit_time = 1500ms
 
 pub view Finale() {
   live charges = story.charges(game.puzzle)
-  live names = List.filled_by(game.coworkers.size, person => game.name(person))
 
   <section class="finale sheet" id="finale" tabindex="-1" aria-label="Case closed">
     <div class="verdict">
       <p class="stamp">"Case closed"</p>
-      <h2>{blame_text(@charges, @names)}</h2>
+      <h2>{blame_text(@charges, game.names)}</h2>
       if address.id.plus(1) is some(next) {
         <button class="primary" on.click={address.open(next)}>"Open case {next.number}"</button>
       }
@@ -32,7 +31,7 @@ view Charges(charges: List<Charge>) {
       <li class="person-{charge.person}">
         <Face coworker={game.coworkers[charge.person]}/>
         <div>
-          <strong>{game.name(charge.person)}</strong>
+          <strong>{game.names[charge.person]}</strong>
           " {charge.degrees}° in {charge.turns} turns"
           <div class="bar" style.width="{100 * charge.degrees / charges[0].degrees}%"></div>
         </div>
@@ -69,7 +68,7 @@ view Replay() {
         <div class="passer person-{visit.person}" key={@playing else 0}>
           <Face coworker={game.coworkers[visit.person]}/>
           <p>
-            <small>{stretch_name(game.level, visit.stretch)}</small><span>{caption(visit)}</span>
+            <small>{game.wording.stretch_name(visit.stretch)}</small><span>{caption(visit)}</span>
           </p>
         </div>
       } else {
@@ -83,7 +82,7 @@ view Replay() {
 }
 
 fn caption(visit: Visit) -> Text {
-  name = game.name(visit.person)
+  name = game.names[visit.person]
   if visit.left > visit.found { return "{name} shivers, and turns it up to {visit.left}°." }
   if visit.left < visit.found { return "{name} wilts, and turns it down to {visit.left}°." }
   "{name} is content, and walks on."

@@ -3,6 +3,7 @@ import ../cast { cast_of }
 import ../playing { press_names, store_notes, told_hint }
 import ../rules/hints { next_hint }
 import ../rules/level { CaseId }
+import ../rules/notebook { Mark }
 import ../rules/sample { players_notes }
 import ../rules/setter { set_case }
 import ../rules/solver { Lead }

@@ -5,7 +5,7 @@ import ../game
 import ../inquiry
 import ../moves
 import ../rules/dial { Person }
-import ../wording { listed, ordinals, stretch_name, time_of_day }
+import ../wording { listed, ordinals }
 import ./face { Face }
 
 const list_title = "Who didn’t pass?"
@@ -27,7 +27,7 @@ pub view Stretch(stretch: Size) {
     class.looking={@is_looking}
     class.fits={@is_explained}
     class.clashes={@verdict is :misses(_) | :leaves_out(_)}
-    aria-label={stretch_name(game.level, stretch)}
+    aria-label={game.wording.stretch_name(stretch)}
     style.flex="{@clue.given.size + 1} 1 0"
   >
     if @is_looking { <p class="just-looking">"Just looking"</p> }
@@ -44,7 +44,7 @@ pub view Stretch(stretch: Size) {
       if @is_explained {
         <Icon name={icons.check}/> <span class="sr-only">"Explained: "</span>
       }
-      {time_of_day(game.level, stretch)}
+      {game.wording.time_of_day(stretch)}
     </h4>
     <Sightings stretch={stretch} visits={@visits} disabled={@is_looking}/>
     <CrossedOff stretch={stretch} visits={@visits}/>
@@ -57,19 +57,19 @@ view GivenVisit(person: Person) {
       <Face coworker={game.coworkers[person]}/>
       <span class="pin"><Icon name={icons.lock}/></span>
     </div>
-    <span class="name">{game.name(person)}</span>
+    <span class="name">{game.names[person]}</span>
   </div>
 }
 
 view OpenVisit(stretch: Size, turn: Size, visitor: Person?, disabled: Bool) {
-  live title = "{stretch_name(game.level, stretch)}, {ordinals[turn]} visit"
+  live title = "{game.wording.stretch_name(stretch)}, {ordinals[turn]} visit"
 
   <div class="visit person-{visitor else 0}" class.vacant={visitor is none}>
     <menus.Select class="plain slot" aria-label={@title} popup_label={@title} disabled={disabled}>
       view label() {
         if visitor is some(person) {
           <Face coworker={game.coworkers[person]}/>
-          <span class="name">{game.name(person)}</span>
+          <span class="name">{game.names[person]}</span>
         } else {
           <span class="blank">"?"</span>
           <span class="name">{ordinals[turn]}</span>
@@ -79,7 +79,7 @@ view OpenVisit(stretch: Size, turn: Size, visitor: Person?, disabled: Bool) {
         if game.notes.is_crossed_off(stretch, person) { continue }
         <menus.Option selected={visitor == person} on.click={moves.place(stretch, turn, person)}>
           <span class="choice person-{person}">
-            <Face coworker={game.coworkers[person]}/>{game.name(person)}
+            <Face coworker={game.coworkers[person]}/>{game.names[person]}
           </span>
         </menus.Option>
       }
@@ -97,12 +97,12 @@ view Sightings(stretch: Size, visits: List<Person?>, disabled: Bool) {
     for person in @clue.seen {
       <button
         class="plain seen person-{person}"
-        aria-label="{game.name(person)}, seen on {stretch_name(game.level, stretch)}"
+        aria-label="{game.names[person]}, seen on {game.wording.stretch_name(stretch)}"
         aria-pressed={visits.has(person)}
         disabled={disabled}
         on.click={moves.toggle_visitor(stretch, person)}
       >
-        {game.name(person)}
+        {game.names[person]}
       </button>
     }
     if @clue.unseen() > 0 { <Unseen stretch={stretch} disabled={disabled}/> }
@@ -116,7 +116,7 @@ view Unseen(stretch: Size, disabled: Bool) {
 
   <menus.Menu
     class="plain unseen"
-    aria-label="{@clue.unseen()} unseen on {stretch_name(game.level, stretch)}"
+    aria-label="{@clue.unseen()} unseen on {game.wording.stretch_name(stretch)}"
     popup_label={list_title}
     disabled={disabled}
   >
@@ -130,7 +130,7 @@ view Unseen(stretch: Size, disabled: Bool) {
         on.click={moves.toggle_crossing(stretch, person)}
       >
         <span class="choice person-{person}" class.crossed={is_crossed_off}>
-          <Face coworker={game.coworkers[person]}/>{game.name(person)}
+          <Face coworker={game.coworkers[person]}/>{game.names[person]}
         </span>
       </menus.CheckboxItem>
     }
@@ -143,6 +143,6 @@ view CrossedOff(stretch: Size, visits: List<Person?>) {
 
   // An order that's being looked at may have one of them in it.
   if not @people.is_empty() and not @people.any(person => visits.has(person)) {
-    <p class="crossed-off">"not {listed(@people.map(person => game.name(person)), "or")}"</p>
+    <p class="crossed-off">"not {listed(@people.map(person => game.names[person]), "or")}"</p>
   }
 }

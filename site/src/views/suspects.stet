@@ -69,7 +69,7 @@ view Scale(limit: Limit, pen: Relation) {
   <div
     class="scale"
     role="toolbar"
-    aria-label={game.limit_name(limit)}
+    aria-label={game.wording.limit_name(limit)}
     on.keydown={
       if event.alt or event.ctrl or event.meta { return }
       move = list_keys.move_for(event.key, :row) else return
@@ -86,7 +86,7 @@ view Scale(limit: Limit, pen: Relation) {
         class.chosen={@span.exact() == degrees}
         class.ruled-out={not @span.has(degrees)}
         class.bearable={@known.warmest.low <= degrees <= @known.coldest.high}
-        aria-label={game.mark_text(mark)}
+        aria-label={game.wording.mark_text(mark)}
         aria-pressed={game.notes.marks.has(mark)}
         tabindex={if degrees == @current { 0 } else { -1 }}
         on.focus={@current = degrees}

@@ -1,11 +1,10 @@
 // The Why? button, and the working that it opens.
 import ../game
 import ../inquiry
-import ../rules/bounds { Span }
 import ../rules/dial { Lineup }
-import ../rules/working { DeadEnd, Fit, Working }
+import ../rules/working { Working }
 import ../steady { pixels, top_of }
-import ../wording { span_text }
+import ../wording { working_heading }
 
 pub view Why(working: Working) {
   <div class="why">
@@ -20,22 +19,16 @@ pub view Why(working: Working) {
       "Why?"
     </button>
     if inquiry.is_open {
-      <h3 id="working-heading">
-        "Orders that can end at {working.reading}°: {working.fits.size} of {working.orders}"
-      </h3>
+      <h3 id="working-heading">{working_heading(working)}</h3>
       <ul id="working" aria-labelledby="working-heading">
         for fit in working.fits key fit.order {
-          <Line order={fit.order} class="fit">
-            "{steps(fit.order, fit.leaves)}{conclusion(working, fit)}"
-          </Line>
+          <Line order={fit.order} class="fit">{game.wording.fit_line(working, fit)}</Line>
         }
         for shared in working.dead_ends key shared.person {
-          <li class="shared">"{dead_end_text(shared)} That misses {working.reading}°."</li>
+          <li class="shared">{game.wording.dead_end_line(working, shared)}</li>
         }
         for miss in working.misses key miss.order {
-          <Line order={miss.order}>
-            "{steps(miss.order, miss.leaves)} That misses {working.reading}°."
-          </Line>
+          <Line order={miss.order}>{game.wording.miss_line(working, miss)}</Line>
         }
       </ul>
     }
@@ -71,19 +64,4 @@ view Line(order: Lineup, children: view(), ...li) {
       children()
     </button>
   </li>
-}
-
-fn steps(order: Lineup, leaves: [Span]) -> Text {
-  said =
-    List.filled_by(order.size, turn => "{game.name(order[turn])} leaves {span_text(leaves[turn])}")
-  "{said.join(", ")}."
-}
-
-fn conclusion(working: Working, fit: Fit) -> Text {
-  (some(limit), some(values)) = (working.limit, fit.values) else return ""
-  " So {game.limit_name(limit)} is {span_text(values)}."
-}
-
-fn dead_end_text(shared: DeadEnd) -> Text {
-  "{shared.orders} orders end with {game.name(shared.person)}, who leaves {span_text(shared.bearable)}."
 }
