@@ -1,8 +1,6 @@
-// The case that's open, and the player's work on it.
+// The open case, the player's notes on it, and what follows from those. Nothing here changes them.
 import ./address
 import ./cast { cast_of }
-import ./rules/casebook { Entry }
-import ./rules/hints { next_hint }
 import ./rules/notebook { Notebook }
 import ./rules/setter { set_case }
 import ./rules/trace { Trace }
@@ -27,18 +25,3 @@ pub live is_blank = @notes == Notebook.blank(@puzzle)
 
 // What Start over cleared, if that was the last move in this case.
 pub live cleared = saves.casebook.value.cleared(address.id, @puzzle)
-live open_entry = Entry { id: address.id, notes: @notes, cleared: @cleared }
-
-// The case and the notes for which a hint has been asked since the last move.
-var hinted: Entry? = none
-pub live hint = if @hinted == @open_entry { next_hint(@puzzle, @notes) } else { none }
-pub live hint_working = @hint?.working(@puzzle.clues, @known)
-
-pub fn ask_for_hint() { @hinted = @open_entry }
-pub fn forget_hint() { @hinted = none }
-
-pub fn show_hinted_day() {
-  if @hint is some(hint) and hint.stretch() is some(stretch) {
-    Window.scroll_into_view("day-{@level.day_of(stretch)}")
-  }
-}

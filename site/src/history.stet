@@ -7,6 +7,7 @@
 import extra/undo { History }
 import ./address
 import ./game
+import ./inquiry
 import ./rules/level { CaseId }
 import ./rules/notebook { Notebook }
 import ./saves
@@ -75,7 +76,7 @@ fn save(step: Step) {
   // Such notes would read back as blank, so a bug in a view could wipe out the player's work.
   if not step.notes.suits(game.puzzle) { panic("a move left notes that don't suit the case") }
   id = address.id
-  game.forget_hint()
+  inquiry.end()
   @last_saved = (id, step)
   saves.casebook.change(it => it.keep(id, step.notes, cleared: step.cleared))
 }

@@ -1,4 +1,4 @@
-// Looking at an order of the working.
+// How long a hint and its working stay open, and looking at an order.
 import test_tabs { BrowserTab, css, open_tab }
 import ./playing { pick, told_hint, working_shown }
 

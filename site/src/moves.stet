@@ -1,6 +1,7 @@
 // The moves that write in the player's notes. history.stet has Undo, Redo and Start over.
 import ./game
 import ./history
+import ./inquiry
 import ./rules/dial { Person }
 import ./rules/notebook { Mark, Notebook }
 import ./saves
@@ -22,7 +23,7 @@ pub fn toggle_crossing(stretch: Size, person: Person) {
 
 pub fn follow_hint() {
   // The hint is read inside the move, since it goes if newer notes turn up.
-  make_move((edit draft) => if game.hint is some(advice) { advice.apply(edit draft) })
+  make_move((edit draft) => if inquiry.hint is some(advice) { advice.apply(edit draft) })
 }
 
 fn make_move(change: fn(edit Notebook)) {

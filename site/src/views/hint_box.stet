@@ -1,39 +1,38 @@
-// A hint comes in two parts: where to look, and then what's to be found there.
+// The count of readings explained, and the open hint. A hint says where to look, then what's to be
+// found there, and then offers its working.
 import icons { Icon }
 import ../game
+import ../inquiry
 import ../moves
-import ../rules/hints { Hint }
 import ../steady
 import ./why { Why }
 
 pub view HintBox() {
-  var is_spelled_out = false
   live explained = game.traces.count(followed => followed.verdict == :fits)
-  live label = if game.hint is none {
+  live label = if inquiry.hint is none {
     "Hint"
-  } else if @is_spelled_out {
+  } else if inquiry.is_spelled_out {
     "Put it in my notes"
   } else {
     "Tell me"
   }
 
   fn go_on() {
-    if game.hint is none {
-      @is_spelled_out = false
+    if inquiry.hint is none {
       steady.give_room_back()
-      game.ask_for_hint()
+      inquiry.ask()
       show_hint()
-    } else if @is_spelled_out {
+    } else if inquiry.is_spelled_out {
       moves.follow_hint()
     } else {
-      @is_spelled_out = true
+      inquiry.spell_out()
       show_hint()
     }
   }
 
   <section
     class="hint-box sheet"
-    class.open={game.hint is not none}
+    class.open={inquiry.hint is not none}
     aria-label="Progress and hints"
   >
     <label>
@@ -44,23 +43,23 @@ pub view HintBox() {
       <Icon name={icons.lightbulb}/>{@label}
     </button>
     <div class="words" aria-live="polite">
-      if game.hint is some(hint) {
+      if inquiry.hint is some(hint) {
         <p id="hint">
-          if @is_spelled_out {
-            {game.wording.spell_out(hint, game.notes, game.hint_working)}
+          if inquiry.is_spelled_out {
+            {game.wording.spell_out(hint, game.notes, inquiry.working)}
           } else {
             {game.wording.nudge(hint)}
           }
         </p>
       }
     </div>
-    if @is_spelled_out and game.hint_working is some(working) { <Why working={working}/> }
+    if inquiry.is_spelled_out and inquiry.working is some(working) { <Why working={working}/> }
   </section>
 }
 
 // Each scroll goes only as far as it has to, so the day gives way where there isn't room for it
 // all.
 fn show_hint() {
-  game.show_hinted_day()
+  inquiry.show_hinted_day()
   for id in ["hint", "hint-button"] { Window.scroll_into_view(id) }
 }

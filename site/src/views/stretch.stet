@@ -23,7 +23,7 @@ pub view Stretch(stretch: Size) {
     class="stretch"
     id="stretch-{stretch}"
     role="group"
-    class.hinted={game.hint is some(hint) and hint.stretch() == stretch}
+    class.hinted={inquiry.hint is some(hint) and hint.stretch() == stretch}
     class.looking={@is_looking}
     class.fits={@is_explained}
     class.clashes={@verdict is :misses(_) | :leaves_out(_)}

@@ -10,15 +10,15 @@ pub view Why(working: Working) {
   <div class="why">
     <button
       class="small"
-      aria-expanded={inquiry.is_open}
+      aria-expanded={inquiry.shows_working}
       on.click={
         inquiry.toggle_working()
-        if inquiry.is_open { Window.scroll_into_view("working") }
+        if inquiry.shows_working { Window.scroll_into_view("working") }
       }
     >
       "Why?"
     </button>
-    if inquiry.is_open {
+    if inquiry.shows_working {
       <h3 id="working-heading">{working_heading(working)}</h3>
       <ul id="working" aria-labelledby="working-heading">
         for fit in working.fits key fit.order {
@@ -50,7 +50,7 @@ view Line(order: Lineup, children: view(), ...li) {
     Window.scroll("html", 0, pixels(scrolled))
     if inquiry.order == order {
       Window.scroll_into_view("order-{@people}")
-      game.show_hinted_day()
+      inquiry.show_hinted_day()
     }
   }
 
