@@ -2,6 +2,9 @@
 
 @palette { color: #17605c; gray: warm }
 
+/* Several sheets change below a width of 22rem. That's 352 pixels with the usual font, so what
+   brings it on is large text on a phone. */
+
 :root {
   --font-heading: "Iowan Old Style", "Palatino Linotype", Georgia, "DejaVu Serif", serif;
   --page-width: 84rem;

@@ -1,5 +1,5 @@
-/* steady.stet sets how far the page has to be able to scroll. */
-.page { min-height: calc(100dvh + var(--reach)); }
+/* scrolling.stet sets how far the page has to be able to scroll. */
+.page { min-height: calc(100dvh + var(--least-scroll)); }
 
 main {
   display: grid;

@@ -4,7 +4,7 @@ import ./address
 import ./game
 import ./history
 import ./inquiry
-import ./steady
+import ./scrolling
 import ./views/finale { Finale }
 import ./views/hint_box { HintBox }
 import ./views/legend { Legend }
@@ -26,7 +26,7 @@ view Page() {
 
   <div
     class="page"
-    style.--reach="{steady.reach}px"
+    style.--least-scroll="{scrolling.least_scroll}px"
     on.focusin={inquiry.note_focus()}
     on.keydown={match @listener.press(event, commands) {
       some(:undo) => history.undo()

@@ -77,9 +77,3 @@ pub fn end() { @asked_about = none }
 
 // This is for each time that the focus arrives. It also leaves when the player goes to another tab.
 pub fn note_focus() { @has_focus = page.exists(".why:focus-within") }
-
-pub fn show_hinted_day() {
-  if @hint is some(hint) and hint.stretch() is some(hinted) {
-    Window.scroll_into_view("day-{game.level.day_of(hinted)}")
-  }
-}

@@ -6,6 +6,8 @@
   gap: 1.2rem 2rem;
   padding: 1.2rem;
   outline: none;
+
+  /* The ending is scrolled to when it takes the focus, and this shows what's above it too. */
   scroll-margin: 12rem 0 0;
 }
 
@@ -68,6 +70,7 @@ p { margin: 0; }
 .passer { --face-size: 3rem; display: flex; align-items: center; gap: 0.6rem; }
 .passer small { display: block; color: var(--brass); }
 
+/* With large text on a phone, the replay's dial goes above its words. */
 @media (width < 22rem) {
   .replay { flex-direction: column; gap: 0.5rem; padding: 0.6rem; }
   .scene { width: 100%; }

@@ -26,6 +26,7 @@ input {
 
 output { font-size: 0.85rem; text-align: center; text-wrap: balance; }
 
+/* With large text on a phone, the example shrinks to fit the dialog. */
 @media (width < 22rem) {
   .example { container-type: inline-size; }
   .passing { --thermostat-size: 26cqw; --face-size: 17cqw; }

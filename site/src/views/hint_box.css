@@ -12,6 +12,7 @@ p { margin: 0.6rem 0 0; }
 /* A scroll is by whole pixels, which could leave an edge just out of view. */
 p, button { scroll-margin: 2px; }
 
+/* With large text on a phone, the button goes under the count. */
 @media (width < 22rem) {
   .hint-box { grid-template-columns: minmax(0, 1fr); }
   button { margin-top: 0.5rem; }

@@ -4,7 +4,7 @@ import icons { Icon }
 import ../game
 import ../inquiry
 import ../moves
-import ../steady
+import ../scrolling
 import ./why { Why }
 
 pub view HintBox() {
@@ -19,14 +19,14 @@ pub view HintBox() {
 
   fn go_on() {
     if inquiry.hint is none {
-      steady.give_room_back()
+      scrolling.give_room_back()
       inquiry.ask()
-      show_hint()
+      scrolling.show_hint()
     } else if inquiry.is_spelled_out {
       moves.follow_hint()
     } else {
       inquiry.spell_out()
-      show_hint()
+      scrolling.show_hint()
     }
   }
 
@@ -55,11 +55,4 @@ pub view HintBox() {
     </div>
     if inquiry.is_spelled_out and inquiry.working is some(working) { <Why working={working}/> }
   </section>
-}
-
-// Each scroll goes only as far as it has to, so the day gives way where there isn't room for it
-// all.
-fn show_hint() {
-  inquiry.show_hinted_day()
-  for id in ["hint", "hint-button"] { Window.scroll_into_view(id) }
 }

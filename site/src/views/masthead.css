@@ -26,6 +26,7 @@ button { border: 0; background: var(--brass); color: var(--wall); font-weight: 7
   p { grid-area: 2 / 1 / 3 / -1; font-size: 0.8rem; }
 }
 
+/* With large text on a phone, the button gets a row of its own. */
 @media (width < 22rem) {
   div { grid-template-columns: auto 1fr; }
   button { grid-column: 1 / -1; }

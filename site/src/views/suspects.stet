@@ -5,14 +5,14 @@ import ../moves
 import ../rules/dial { Degrees, End, Limit, Person, dial_max, dial_min }
 import ../rules/notebook { Mark, Relation }
 import ../rules/summary { summarize }
-import ../steady
+import ../scrolling
 import ../wording { summary_phrases }
 import ./face { Face }
 
 pub view Suspects() {
   var pen = Relation.exactly
 
-  <section class="suspects sheet" aria-label="The suspects" style.margin-top="{steady.gap}px">
+  <section class="suspects sheet" aria-label="The suspects" style.margin-top="{scrolling.gap}px">
     <header>
       <h2>"Suspects"</h2>
       <div class="segmented" role="group" aria-label="Mark a limit as">
@@ -63,7 +63,7 @@ view Scale(limit: Limit, pen: Relation) {
   action press(mark: Mark) {
     overlap if running
 
-    await steady.hold("#{degree_id(limit, mark.degrees)}", () => moves.toggle_mark(mark))
+    await scrolling.hold_degree(degree_id(limit, mark.degrees), () => moves.toggle_mark(mark))
   }
 
   <div

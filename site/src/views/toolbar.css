@@ -17,6 +17,7 @@ h2 { margin: 0; font-size: 1.05rem; white-space: nowrap; }
   .segmented button { flex: 1; }
 }
 
+/* With large text on a phone, the levels give up their padding. */
 @media (width < 22rem) {
   .segmented button { flex: auto; padding: 0; }
 }

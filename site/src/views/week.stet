@@ -2,6 +2,7 @@
 // another, and app.stet has the key.
 import page
 import ../rules/level { days_in_week }
+import ../scrolling
 import ../wording { day_names }
 import ./day { Day }
 import ./legend { Legend }
@@ -19,7 +20,7 @@ pub view Week() {
 
   <div class="day-buttons segmented" role="group" aria-label="Go to a day">
     for day in 0..days_in_week {
-      <button aria-pressed={@in_view == day} on.click={Window.scroll_into_view("day-{day}")}>
+      <button aria-pressed={@in_view == day} on.click={scrolling.show_day(day)}>
         {day_names[day].first_bytes(3)}
       </button>
     }

@@ -3,7 +3,7 @@ import ../game
 import ../inquiry
 import ../rules/dial { Lineup }
 import ../rules/working { Working }
-import ../steady { pixels, top_of }
+import ../scrolling
 import ../wording { working_heading }
 
 pub view Why(working: Working) {
@@ -13,7 +13,7 @@ pub view Why(working: Working) {
       aria-expanded={inquiry.shows_working}
       on.click={
         inquiry.toggle_working()
-        if inquiry.shows_working { Window.scroll_into_view("working") }
+        if inquiry.shows_working { scrolling.show_working() }
       }
     >
       "Why?"
@@ -36,31 +36,17 @@ pub view Why(working: Working) {
 }
 
 view Line(order: Lineup, children: view(), ...li) {
-  live people = order.map(person => "{person}").join("-")
+  live id: HtmlName = "order-{order.map(person => "{person}").join("-")}"
 
-  // On a phone the week is above the working, and a look changes its height. The page scrolls by as
-  // much, so that the line stays under the finger that may press it again.
   action press() {
     overlap if running
 
-    before = top_of("#working")
-    inquiry.toggle_order(order)
-    await next_draw()
-    scrolled = top_of("#working") - before - top_of("html")
-    Window.scroll("html", 0, pixels(scrolled))
-    if inquiry.order == order {
-      Window.scroll_into_view("order-{@people}")
-      inquiry.show_hinted_day()
-    }
+    await scrolling.hold_working(() => inquiry.toggle_order(order))
+    if inquiry.order == order { scrolling.show_line(@id) }
   }
 
   <li ...>
-    <button
-      id="order-{@people}"
-      class="plain"
-      aria-pressed={inquiry.order == order}
-      on.click={press()}
-    >
+    <button id={@id} class="plain" aria-pressed={inquiry.order == order} on.click={press()}>
       children()
     </button>
   </li>
