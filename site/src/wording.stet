@@ -49,9 +49,10 @@ pub fn Wording.mark_text(self, mark: Mark) -> Text {
 // Where a hint says to look.
 pub fn Wording.nudge(self, hint: Hint) -> Text {
   match hint {
-    :wrong_mark(mark) => "Check your notes on {@names[mark.limit.person]}."
-    :wrong_visit(stretch, _, _) => "Check your visits on {@stretch_name(stretch)}."
-    :wrong_crossing(stretch, _) => "Check who you’ve crossed off on {@stretch_name(stretch)}."
+    :mistake(:wrong_mark(mark)) => "Check your notes on {@names[mark.limit.person]}."
+    :mistake(:wrong_visit(stretch, _, _)) => "Check your visits on {@stretch_name(stretch)}."
+    :mistake(:wrong_crossing(stretch, _)) =>
+      "Check who you’ve crossed off on {@stretch_name(stretch)}."
     :limit(stretch, mark) =>
       "What does {@stretch_name(stretch)} tell you about {@names[mark.limit.person]}?"
     :order(stretch, _) => "You know enough to fill in {@stretch_name(stretch)}."
@@ -61,10 +62,11 @@ pub fn Wording.nudge(self, hint: Hint) -> Text {
 // What's to be found there.
 pub fn Wording.spell_out(self, hint: Hint, notes: Notebook, working: Working?) -> Text {
   match hint {
-    :wrong_mark(mark) => "It isn’t true that {@mark_text(mark)}."
-    :wrong_visit(stretch, turn, person) =>
+    :mistake(:wrong_mark(mark)) => "It isn’t true that {@mark_text(mark)}."
+    :mistake(:wrong_visit(stretch, turn, person)) =>
       "{@names[person]} didn’t come {ordinals[turn]} on {@stretch_name(stretch)}."
-    :wrong_crossing(stretch, person) => "{@names[person]} did pass on {@stretch_name(stretch)}."
+    :mistake(:wrong_crossing(stretch, person)) =>
+      "{@names[person]} did pass on {@stretch_name(stretch)}."
     :limit(stretch, mark) => "{@movement(stretch)} {@reason(stretch, mark, notes, working)}"
     :order(stretch, lineup) => "{@movement(stretch)} {@only_order(lineup)}."
   }

@@ -1,5 +1,5 @@
 // The next thing that a player could work out from their own notes.
-import ./bounds { Bounds, admits_all }
+import ./bounds { Bounds }
 import ./clues { Clue }
 import ./dial { Limit, Lineup, Person, Range, all_limits }
 import ./notebook { Mark, Notebook, leave_open }
@@ -7,25 +7,27 @@ import ./puzzle { Puzzle }
 import ./solver { Lead }
 import ./working { Working }
 
-pub type Hint =
+// Something in the player's notes that isn't so.
+pub type Mistake =
   | wrong_mark(Mark)
   | wrong_visit(stretch: Size, turn: Size, person: Person)
   | wrong_crossing(stretch: Size, person: Person)
+
+pub type Hint =
+  | mistake(Mistake)
   | limit(stretch: Size, mark: Mark)
   | order(stretch: Size, lineup: Lineup)
 
 // Mistakes come first, since nothing can be deduced from them. Returns none for a solved case.
 pub fn next_hint(puzzle: Puzzle, notes: Notebook) -> Hint? {
-  claim if notes.is_playable(puzzle) {
-    (result is some(:wrong_mark(_) | :wrong_visit(_, _, _) | :wrong_crossing(_, _)))
-      == has_mistake(puzzle, notes)
-  }
+  claim if notes.is_playable(puzzle) { (result is some(:mistake(_))) == has_mistake(puzzle, notes) }
 
   claim if notes.is_playable(puzzle) and result is some(hint) {
     hint.is_true(puzzle, notes) and hint.follows(puzzle, notes)
   }
 
-  mistake(puzzle, notes) else easiest_deduction(puzzle, notes)
+  if first_mistake(puzzle, notes) is some(mistake) { return :mistake(mistake) }
+  easiest_deduction(puzzle, notes)
 }
 
 spec fn has_mistake(puzzle: Puzzle, notes: Notebook) -> Bool {
@@ -38,7 +40,7 @@ spec fn has_mistake(puzzle: Puzzle, notes: Notebook) -> Bool {
     }
 }
 
-spec fn Hint.is_true(self, puzzle: Puzzle, notes: Notebook) -> Bool {
+spec fn Mistake.is_made(self, puzzle: Puzzle, notes: Notebook) -> Bool {
   truth = puzzle.answer
   match self {
     :wrong_mark(mark) =>
@@ -50,6 +52,13 @@ spec fn Hint.is_true(self, puzzle: Puzzle, notes: Notebook) -> Bool {
     :wrong_crossing(stretch, person) => stretch < truth.lineups.size
       and notes.is_crossed_off(stretch, person)
       and truth.lineups[stretch].has(person)
+  }
+}
+
+spec fn Hint.is_true(self, puzzle: Puzzle, notes: Notebook) -> Bool {
+  truth = puzzle.answer
+  match self {
+    :mistake(mistake) => mistake.is_made(puzzle, notes)
     :limit(_, mark) =>
       mark.limit.person < truth.ranges.size and mark.is_true_of(truth.ranges[mark.limit.person])
     :order(stretch, lineup) => truth.lineups.get(stretch) == lineup
@@ -65,7 +74,7 @@ spec fn Hint.follows(self, puzzle: Puzzle, notes: Notebook) -> Bool {
       if ranges.size == puzzle.headcount()
           and every person, range in ranges { leave_open(notes.marks, person, range) } {
         match self {
-          :wrong_mark(_) | :wrong_visit(_, _, _) | :wrong_crossing(_, _) => true
+          :mistake(_) => true
           :limit(stretch, mark) => if puzzle.clues[stretch].fits(ranges, order) {
             mark.is_true_of(ranges[mark.limit.person])
           }
@@ -78,12 +87,9 @@ spec fn Hint.follows(self, puzzle: Puzzle, notes: Notebook) -> Bool {
   }
 }
 
-fn mistake(puzzle: Puzzle, notes: Notebook) -> Hint? {
+fn first_mistake(puzzle: Puzzle, notes: Notebook) -> Mistake? {
   claim if notes.is_playable(puzzle) { (result is not none) == has_mistake(puzzle, notes) }
-  claim if notes.is_playable(puzzle) and result is some(hint) {
-    hint is :wrong_mark(_) | :wrong_visit(_, _, _) | :wrong_crossing(_, _)
-      and hint.is_true(puzzle, notes)
-  }
+  claim if notes.is_playable(puzzle) and result is some(mistake) { mistake.is_made(puzzle, notes) }
 
   for mark in notes.marks {
     truth = puzzle.answer.ranges[mark.limit.person].at(mark.limit.end)
@@ -133,7 +139,7 @@ fn easiest_deduction(puzzle: Puzzle, notes: Notebook) -> Hint? {
 
 spec fn Hint.is_deduced(self, puzzle: Puzzle, notes: Notebook) -> Bool {
   @follows(puzzle, notes) and match self {
-    :wrong_mark(_) | :wrong_visit(_, _, _) | :wrong_crossing(_, _) => false
+    :mistake(_) => false
     :limit(stretch, mark) => stretch < puzzle.clues.size and mark.limit.person < puzzle.headcount()
     :order(stretch, _) => stretch < puzzle.clues.size
   }
@@ -157,8 +163,8 @@ fn new_mark(lead: Lead, known: [Bounds], limit: Limit) -> Mark? {
 
 pub fn Hint.stretch(self) -> Size? {
   match self {
-    :wrong_mark(_) => none
-    :wrong_visit(stretch, _, _) | :wrong_crossing(stretch, _) => stretch
+    :mistake(:wrong_mark(_)) => none
+    :mistake(:wrong_visit(stretch, _, _) | :wrong_crossing(stretch, _)) => stretch
     :limit(stretch, _) | :order(stretch, _) => stretch
   }
 }
@@ -166,7 +172,7 @@ pub fn Hint.stretch(self) -> Size? {
 // Returns none for a hint about a mistake.
 pub fn Hint.working(self, clues: [Clue], known: [Bounds]) -> Working? {
   match self {
-    :wrong_mark(_) | :wrong_visit(_, _, _) | :wrong_crossing(_, _) => none
+    :mistake(_) => none
     :limit(stretch, mark) => Working(clues[stretch], known, mark.limit)
     :order(stretch, _) => Working(clues[stretch], known, none)
   }
@@ -174,9 +180,9 @@ pub fn Hint.working(self, clues: [Clue], known: [Bounds]) -> Working? {
 
 spec fn Hint.is_taken(self, notes: Notebook) -> Bool {
   match self {
-    :wrong_mark(mark) => not notes.marks.has(mark)
-    :wrong_visit(stretch, turn, _) => notes.visits[stretch][turn] is none
-    :wrong_crossing(stretch, person) => not notes.is_crossed_off(stretch, person)
+    :mistake(:wrong_mark(mark)) => not notes.marks.has(mark)
+    :mistake(:wrong_visit(stretch, turn, _)) => notes.visits[stretch][turn] is none
+    :mistake(:wrong_crossing(stretch, person)) => not notes.is_crossed_off(stretch, person)
     :limit(_, mark) => notes.marks.has(mark)
     :order(stretch, lineup) => every turn, person in lineup {
       notes.visits[stretch][turn] == person
@@ -197,9 +203,9 @@ pub fn Hint.apply(self, edit notes: Notebook) {
   }
 
   match self {
-    :wrong_mark(mark) => notes.erase(mark)
-    :wrong_visit(stretch, turn, _) => notes.place(stretch, turn, none)
-    :wrong_crossing(stretch, person) => notes.bring_back(stretch, person)
+    :mistake(:wrong_mark(mark)) => notes.erase(mark)
+    :mistake(:wrong_visit(stretch, turn, _)) => notes.place(stretch, turn, none)
+    :mistake(:wrong_crossing(stretch, person)) => notes.bring_back(stretch, person)
     :limit(_, mark) => notes.write(mark)
     :order(stretch, lineup) => for turn, person in lineup {
       invariant notes.changes_only(old notes, stretch)

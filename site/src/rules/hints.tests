@@ -71,8 +71,7 @@ test "each hint's working leads to what the hint says, and a mistake has none" (
             and mark.span().has(values.most)
         }
       }
-      (_, shown) => expect shown is none
-        and hint is :wrong_mark(_) | :wrong_visit(_, _, _) | :wrong_crossing(_, _)
+      (_, shown) => expect shown is none and hint is :mistake(_)
     }
 
     hint.apply(edit notes)

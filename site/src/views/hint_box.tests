@@ -153,18 +153,18 @@ test "the page words each hint truly, from a player's mistaken notes to the end 
   while next_hint(puzzle, notes) is some(hint) {
     (pointer, words) = take_hint(tab)
     match hint {
-      :wrong_mark(mark) => {
+      :mistake(:wrong_mark(mark)) => {
         kinds.add("wrong mark")
         expect pointer == "Check your notes on {names[mark.limit.person]}."
         expect words == "It isn’t true that {in_words(mark, names)}."
       }
-      :wrong_visit(stretch, turn, person) => {
+      :mistake(:wrong_visit(stretch, turn, person)) => {
         kinds.add("wrong visit")
         (time, place) = (three_stretch_week[stretch], ["1st", "2nd", "3rd"][turn])
         expect pointer == "Check your visits on {time}."
         expect words == "{names[person]} didn’t come {place} on {time}."
       }
-      :wrong_crossing(stretch, person) => {
+      :mistake(:wrong_crossing(stretch, person)) => {
         kinds.add("wrong crossing")
         time = three_stretch_week[stretch]
         expect pointer == "Check who you’ve crossed off on {time}."
