@@ -88,7 +88,8 @@ test "a look covers visits that are filled in, and leaves their reading explaine
 
   expect tab.texts(css("#stretch-5 .name")) == ["Ada", "Finn"]
   expect tab.texts(css("#progress")) == progress
-  expect tab.count(css("#working .shared")) == 1 and tab.count(css("#working .shared button")) == 0
+  expect tab.count(css("#working .dead-end")) == 1
+    and tab.count(css("#working .dead-end button")) == 0
   tab.click("Why?")
   expect tab.texts(css("#stretch-5 .name")) == ["Ada", "Eva"]
 }

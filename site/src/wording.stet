@@ -113,7 +113,7 @@ pub fn Wording.fit_line(self, working: Working, fit: Fit) -> Text {
 }
 
 pub fn Wording.dead_end_line(self, working: Working, dead_end: DeadEnd) -> Text {
-  ending = "{@names[dead_end.person]}, who leaves {span_text(dead_end.bearable)}"
+  ending = "{@names[dead_end.person]}, who leaves {span_text(dead_end.maybe_bearable)}"
   "{dead_end.orders} orders end with {ending}. That misses {working.reading}°."
 }
 

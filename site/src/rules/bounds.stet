@@ -30,6 +30,12 @@ pub fn Bounds.admits(self, range: Range) -> Bool {
   @span(:low).has(range.low) and @span(:high).has(range.high)
 }
 
+// The temperatures that some range within these bounds has.
+pub fn Bounds.maybe_bearable(self) -> Span { Span { least: @coldest.low, most: @warmest.high } }
+
+// The temperatures that every range within these bounds has. There may be none.
+pub fn Bounds.surely_bearable(self) -> Span { Span { least: @warmest.low, most: @coldest.high } }
+
 pub fn Bounds.is_exact(self) -> Bool { @coldest == @warmest }
 pub fn Bounds.is_possible(self) -> Bool { @admits(@coldest) }
 

@@ -9,7 +9,7 @@ import ./dial { Degrees, Limit, Lineup, Person, Range, dial_after }
 pub data Fit { order: Lineup, leaves: List<Span>, values: Span? }
 
 // Several orders that end with someone who can't bear the reading.
-pub data DeadEnd { person: Person, orders: Size, bearable: Span }
+pub data DeadEnd { person: Person, orders: Size, maybe_bearable: Span }
 
 // Any other order, with wherever each visitor could leave the dial.
 pub data Miss { order: Lineup, leaves: List<Span> }
@@ -32,20 +32,21 @@ pub fn Working.new(clue: Clue, known: [Bounds], limit: Limit?) -> Working {
   }
 
   claim result.fits.all_distinct(fit => fit.order)
-  claim result.dead_ends.all_distinct(shared => shared.person)
+  claim result.dead_ends.all_distinct(dead_end => dead_end.person)
   claim result.misses.all_distinct(miss => miss.order)
   claim result.fits.all(fit => clue.allows(fit.order, known.size))
   claim result.misses.all(miss => clue.allows(miss.order, known.size))
   claim result.orders == allowed.size and result.reading == clue.after and result.limit == limit
-  claim every shared in result.dead_ends {
-    shared.orders >= 2 and shared.orders == allowed.count(order => order.last() == shared.person)
+  claim every dead_end in result.dead_ends {
+    dead_end.orders >= 2
+      and dead_end.orders == allowed.count(order => order.last() == dead_end.person)
   }
 
   // Whatever the ranges really are, if the marks are true then so is every line.
   claim every ranges: List<Range> {
     if admits_all(known, ranges) {
       result.fits.all(fit => fit.is_true(clue, ranges, limit))
-        and result.dead_ends.all(shared => shared.is_true(clue, ranges))
+        and result.dead_ends.all(dead_end => dead_end.is_true(clue, ranges))
         and result.misses.all(miss => miss.is_true(clue, ranges))
     }
   }
@@ -60,14 +61,16 @@ pub fn Working.new(clue: Clue, known: [Bounds], limit: Limit?) -> Working {
   }
 
   orders = clue.lineups(known.size)
-  dead_ends = shared_failures(clue, known, orders)
+  dead_ends = find_dead_ends(clue, known, orders)
   fitting = orders.filter(order => can_end(known, order, clue.before, clue.after))
   missing = orders.filter(order => {
     not can_end(known, order, clue.before, clue.after)
-      and not dead_ends.any(shared => order.last() == shared.person)
+      and not dead_ends.any(dead_end => order.last() == dead_end.person)
   })
 
-  prove every order in fitting { not dead_ends.any(shared => order.last() == shared.person) } by {
+  prove every order in fitting {
+    not dead_ends.any(dead_end => order.last() == dead_end.person)
+  } by {
     if order.size > 0 { ends_bearably(known, order, Span.only(clue.before)) }
   }
 
@@ -83,7 +86,7 @@ pub fn Working.new(clue: Clue, known: [Bounds], limit: Limit?) -> Working {
 
 spec fn Working.groups_with(self, order: Lineup) -> Int {
   Int(@fits.any(fit => fit.order == order))
-    + Int(@dead_ends.any(shared => order.last() == shared.person))
+    + Int(@dead_ends.any(dead_end => order.last() == dead_end.person))
     + Int(@misses.any(miss => miss.order == order))
 }
 
@@ -105,9 +108,9 @@ spec fn Fit.is_true(self, clue: Clue, ranges: [Range], limit: Limit?) -> Bool {
 }
 
 spec fn DeadEnd.is_true(self, clue: Clue, ranges: [Range]) -> Bool {
-  @bearable.has(ranges[@person].low)
-    and @bearable.has(ranges[@person].high)
-    and not @bearable.has(clue.after)
+  @maybe_bearable.has(ranges[@person].low)
+    and @maybe_bearable.has(ranges[@person].high)
+    and not @maybe_bearable.has(clue.after)
 }
 
 spec fn Miss.is_true(self, clue: Clue, ranges: [Range]) -> Bool {
@@ -211,29 +214,25 @@ fn trimmed(span: Span, will_do: fn(Degrees) -> Bool) -> Span {
   left
 }
 
-fn shared_failures(clue: Clue, known: [Bounds], orders: [Lineup]) -> List<DeadEnd> {
-  claim result.all_distinct(shared => shared.person)
-  claim every shared in result {
-    shared.person < known.size
-      and shared.bearable == bearable(known[shared.person])
-      and not shared.bearable.has(clue.after)
-      and shared.orders >= 2
-      and shared.orders == orders.count(order => order.last() == shared.person)
+fn find_dead_ends(clue: Clue, known: [Bounds], orders: [Lineup]) -> List<DeadEnd> {
+  claim result.all_distinct(dead_end => dead_end.person)
+  claim every dead_end in result {
+    dead_end.person < known.size
+      and dead_end.maybe_bearable == known[dead_end.person].maybe_bearable()
+      and not dead_end.maybe_bearable.has(clue.after)
+      and dead_end.orders >= 2
+      and dead_end.orders == orders.count(order => order.last() == dead_end.person)
   }
 
   var found = List<DeadEnd>()
   for person, bounds in known {
     count = orders.count(order => order.last() == person)
-    if count >= 2 and not bearable(bounds).has(clue.after) {
-      found.push(DeadEnd { person, orders: count, bearable: bearable(bounds) })
+    if count >= 2 and not bounds.maybe_bearable().has(clue.after) {
+      found.push(DeadEnd { person, orders: count, maybe_bearable: bounds.maybe_bearable() })
     }
   }
 
   found
-}
-
-fn bearable(bounds: Bounds) -> Span {
-  Span { least: bounds.coldest.low, most: bounds.warmest.high }
 }
 
 // Nobody leaves the dial at a temperature that they can't bear.

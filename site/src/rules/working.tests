@@ -19,7 +19,7 @@ test "orders that fail on the same last visitor share a line" {
   expect working.orders == 4
   expect working.fits
     == [Fit { order: [0, 1], leaves: [Span.only(22), Span.only(25)], values: Span.only(25) }]
-  expect working.dead_ends == [DeadEnd { person: 0, orders: 2, bearable: between(22, 24) }]
+  expect working.dead_ends == [DeadEnd { person: 0, orders: 2, maybe_bearable: between(22, 24) }]
   expect working.misses == [Miss { order: [0, 2], leaves: [Span.only(22), between(19, 22)] }]
 }
 
@@ -132,14 +132,14 @@ fn model(clue: Clue, marks: [Mark], headcount: Size, limit: Limit?) -> Working {
   }
 
   for person, ranges in allowed {
-    var bearable = Set<Int>()
+    var maybe_bearable = Set<Int>()
     for range in ranges {
-      for degrees in range.low..=range.high { bearable.add(degrees) }
+      for degrees in range.low..=range.high { maybe_bearable.add(degrees) }
     }
 
     count = failing.count(miss => miss.order.last() == person)
-    if count >= 2 and not bearable.has(clue.after) {
-      dead_ends.push(DeadEnd { person, orders: count, bearable: span_of(bearable) })
+    if count >= 2 and not maybe_bearable.has(clue.after) {
+      dead_ends.push(DeadEnd { person, orders: count, maybe_bearable: span_of(maybe_bearable) })
       failing.retain(miss => miss.order.last() != person)
     }
   }

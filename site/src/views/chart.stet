@@ -82,9 +82,11 @@ view Doubt(from: Int, to: Int, span: Span) {
 
 // A visitor's range is pale where they might be comfortable, and stronger where they surely are.
 view Comfort(known: Bounds) {
-  <path class="maybe" d="M0 {y(known.coldest.low)}V{y(known.warmest.high)}"/>
-  if known.warmest.low < known.coldest.high {
-    <path class="surely" d="M0 {y(known.warmest.low)}V{y(known.coldest.high)}"/>
+  (maybe, surely) = (known.maybe_bearable(), known.surely_bearable())
+
+  <path class="maybe" d="M0 {y(maybe.least)}V{y(maybe.most)}"/>
+  if surely.least < surely.most {
+    <path class="surely" d="M0 {y(surely.least)}V{y(surely.most)}"/>
   }
 
   for end in End.all {

@@ -51,7 +51,7 @@ p { margin: 0.6rem 0 0; font-size: 0.8rem; }
 }
 
 .scale .ruled-out { background: none; color: color-mix(in srgb, var(--ink) 38%, transparent); }
-.scale .bearable { background: color-mix(in srgb, var(--person) 20%, transparent); }
+.scale .surely { background: color-mix(in srgb, var(--person) 20%, transparent); }
 .scale .chosen { background: var(--person); color: var(--paper); font-weight: 700; }
 .scale button:hover, .scale [aria-pressed="true"] { box-shadow: inset 0 0 0 2px var(--person); }
 

@@ -85,7 +85,7 @@ view Scale(limit: Limit, pen: Relation) {
         class="plain"
         class.chosen={@span.exact() == degrees}
         class.ruled-out={not @span.has(degrees)}
-        class.bearable={@known.warmest.low <= degrees <= @known.coldest.high}
+        class.surely={@known.surely_bearable().has(degrees)}
         aria-label={game.wording.mark_text(mark)}
         aria-pressed={game.notes.marks.has(mark)}
         tabindex={if degrees == @current { 0 } else { -1 }}

@@ -10,7 +10,7 @@ test "a limit is marked, moved and erased" {
   tab.click("Eva’s lowest is exactly 21°")
   tab.click("Eva’s highest is exactly 23°")
   expect tab.texts(css(".chosen")) == ["21", "23"]
-  expect tab.texts(css(".bearable")) == ["21", "22", "23", "21", "22", "23"]
+  expect tab.texts(css(".scale .surely")) == ["21", "22", "23", "21", "22", "23"]
   tab.click("Eva’s lowest is exactly 21°")
   expect tab.texts(css(".range")) == ["range unknown", "highest 23°", "range unknown"]
 }

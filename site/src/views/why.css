@@ -25,8 +25,8 @@ ul {
 li { margin: 0; }
 li + li { border-top: 1px solid var(--rule); }
 .fit { color: var(--right); font-weight: 600; }
-.shared { color: var(--muted-foreground); }
-.shared, li button { padding: 0.35rem 0.6rem; }
+.dead-end { color: var(--muted-foreground); }
+.dead-end, li button { padding: 0.35rem 0.6rem; }
 
 li button { display: block; width: 100%; border-radius: 0.5rem; text-align: start; cursor: pointer; }
 li button:hover { background: color-mix(in srgb, var(--looking) 10%, transparent); }

@@ -24,8 +24,8 @@ pub view Why(working: Working) {
         for fit in working.fits key fit.order {
           <Line order={fit.order} class="fit">{game.wording.fit_line(working, fit)}</Line>
         }
-        for shared in working.dead_ends key shared.person {
-          <li class="shared">{game.wording.dead_end_line(working, shared)}</li>
+        for dead_end in working.dead_ends key dead_end.person {
+          <li class="dead-end">{game.wording.dead_end_line(working, dead_end)}</li>
         }
         for miss in working.misses key miss.order {
           <Line order={miss.order}>{game.wording.miss_line(working, miss)}</Line>
