@@ -12,6 +12,16 @@ test "the week's readings are drawn at their heights" {
   expect tab.attribute(css("#day-1 .reading", text: "24°"), "transform") == "translate(384 54)"
 }
 
+test "README.md's first deduction goes as it says" {
+  tab = open_tab("/?case=mild-1")
+  expect tab.texts(css("#day-0 .reading"))[..2] == ["17°", "22°"]
+  expect tab.texts(css("#stretch-0 .given .name")) == ["Ada"]
+  expect tab.texts(css(".range"))[0] == "range unknown"
+  tab.click("Ada’s lowest is exactly 22°")
+  expect tab.texts(css(".range"))[0] == "lowest 22°" and tab.count(css("#stretch-0.fits")) == 1
+  expect tab.texts(css("#progress")) == ["1 of 10 readings explained"]
+}
+
 test "the help's example follows the rule" {
   tab = open_tab("/")
   tab.click("How to play")
