@@ -19,7 +19,8 @@ data Step { notes: Notebook, cleared: Notebook? = none }
 var steps = History<Step>.new()
 var last_saved: (CaseId, Step)? = none
 
-// Blank notes may be another tab's Start over, which this tab's steps know nothing of.
+// Equal notes aren't enough if they're blank, since another tab may have done some work and then
+// started over. It's that work which Undo has to bring back.
 live steps_apply = @last_saved is some((id, left))
   and id == address.id
   and left.notes == game.notes

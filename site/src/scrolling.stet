@@ -69,7 +69,8 @@ pub fn hold_degree(id: Str, make_move: fn()) {
   @least_scroll = max(0, wanted)
 }
 
-// The room lasts until the player goes on to a visit, another case or a hint.
+// The room that's made for a degree lasts until the player goes on to a visit, another case or a
+// hint.
 task follow_player {
   restart on address.id, game.notes.visits
 
